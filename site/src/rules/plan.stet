@@ -1,0 +1,51 @@
+// One season's plan, and some quick ways to fill one in.
+import random { Rng }
+import ./lab { Factor, Mix, Shelf, Tank, Treatment, tank_count, tanks_per_shelf }
+
+pub data Plan { mixes: [Mix; tank_count] = [Mix {}; tank_count] }
+
+pub fn Plan.assigns(self, factor: Factor, tank: Tank) -> Bool { factor.applies(tank, @mixes[tank]) }
+
+pub fn Plan.tanks_with(self, treatment: Treatment) -> Int {
+  @mixes.count(mix => mix.has(treatment))
+}
+
+pub fn Plan.is_empty(self) -> Bool { @mixes.all(mix => mix.size() == 0) }
+
+pub fn Plan.toggle(edit self, tank: Tank, treatment: Treatment) {
+  @mixes[tank].set(treatment, not @mixes[tank].has(treatment))
+}
+
+// Gives the treatment to a random half of each shelf, so that no shelf can flatter it.
+pub fn Plan.scatter(edit self, treatment: Treatment, edit rng: Rng) {
+  for shelf in Shelf.all {
+    var draws = [true, true, false, false]
+    rng.shuffle(edit draws)
+    for place, is_given in draws {
+      @mixes[Int(shelf) * tanks_per_shelf + place].set(treatment, is_given)
+    }
+  }
+}
+
+pub fn scattered(edit rng: Rng) -> Plan {
+  var plan = Plan {}
+  for treatment in Treatment.all { plan.scatter(treatment, edit rng) }
+  plan
+}
+
+// Each treatment gets one tank to itself, and the other five tanks are left untreated.
+pub fn one_at_a_time() -> Plan {
+  var plan = Plan {}
+  for treatment in Treatment.all { plan.toggle(Int(treatment), treatment) }
+  plan
+}
+
+// Each tank gets just the treatments that it didn't have. Statisticians call this a foldover.
+pub fn Plan.flipped(self) -> Plan {
+  var plan = self
+  for tank in 0..tank_count {
+    for treatment in Treatment.all { plan.toggle(tank, treatment) }
+  }
+
+  plan
+}
