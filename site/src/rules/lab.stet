@@ -83,3 +83,4 @@ pub fn Pair.label(self) -> Text { "{@first.label} + {@second.label}" }
 expect [tank_label(0), tank_label(3), tank_label(4), tank_label(11)] == ["A1", "A4", "B1", "C4"]
 expect Mix.of([:snails, :shade]).treatments() == [:shade, :snails]
 expect pairs.size == 21 and Set.of(pairs).size == 21
+expect Set.of(factors).size == 10
