@@ -1,6 +1,7 @@
-// Plans that several files' tests share.
-import ./lab { Treatment }
+// Plans and reefs that several files' tests share.
+import ./lab { Pair, Treatment }
 import ./plan { Plan }
+import ./world { World }
 
 // Reads a row for each treatment in turn, with an x for each tank that gets it.
 pub fn plan_of(rows: [Str]) -> Plan {
@@ -24,3 +25,21 @@ pub const balanced_rows: [Str; 7] = [
   "...x .xx. xxx.",
   ".... x.xx .xxx",
 ]
+
+// Current adds 16, Chill adds 10, and Plankton takes away 12. Shade and Snails add 22 together,
+// and the middle shelf is sunny. There's no luck, so tests can work their answers out by hand.
+pub fn calm_world() -> World {
+  World {
+    number: 1,
+    strong: :current,
+    strong_gain: 16,
+    mild: :chill,
+    mild_gain: 10,
+    harmful: :plankton,
+    loss: 12,
+    pair: Pair { first: :shade, second: :snails },
+    pair_gain: 22,
+    sunny: :middle,
+    luck: [[0; 12]; 3],
+  }
+}
