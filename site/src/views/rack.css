@@ -1,0 +1,46 @@
+/* Sizes are in hundredths of the rack's width, so the whole rack scales as one picture. */
+.rack { container-type: inline-size; position: relative; aspect-ratio: 100 / 76.5 }
+
+.tank, .plank { --row-height: 25.5cqw; position: absolute; top: calc(var(--row) * var(--row-height)) }
+
+.tank {
+  left: calc(1.2cqw + var(--column) * 24.8cqw);
+  display: block;
+  width: 23.2cqw;
+  padding: 0;
+  overflow: hidden;
+  border-radius: 1.2cqw 1.2cqw 0.4cqw 0.4cqw;
+  background: #081c29;
+  box-shadow: 0 0 0 1px #5fa9c255;
+  transition: box-shadow 0.15s, top 0.5s ease, left 0.5s ease;
+}
+
+.tank:enabled:hover { box-shadow: 0 0 0 2px color-mix(in oklab, var(--tint) 55%, transparent) }
+.tank[aria-pressed="true"], .tank[aria-pressed="true"]:enabled:hover { box-shadow: 0 0 0 2px var(--tint) }
+
+.caption {
+  display: flex;
+  align-items: center;
+  justify-content: space-between;
+  height: 3.8cqw;
+  padding: 0 1cqw;
+  font-size: 1.9cqw;
+}
+
+.caption b { color: var(--muted-foreground); font-size: max(1.7cqw, 8px) }
+
+.plank {
+  inset-inline: 0;
+  margin-top: 21.3cqw;
+  height: 2.4cqw;
+  border-radius: 0.5cqw;
+  background: linear-gradient(#7b5d45 18%, #523d2e 18%);
+  box-shadow: 0 0.7cqw 1cqw #0006;
+  color: #f3e3cd;
+  font-size: max(1.35cqw, 7px);
+  font-weight: 600;
+  letter-spacing: 0.14em;
+  line-height: 2.8cqw;
+  text-align: center;
+  text-transform: uppercase;
+}

@@ -1,0 +1,31 @@
+.bench {
+  display: grid;
+  grid-template-columns: 10.5rem minmax(0, 1fr) 19.5rem;
+  gap: 1rem 1.5rem;
+  align-items: start;
+}
+
+.tray { display: grid; gap: 0.5rem }
+
+.tray button {
+  display: grid;
+  grid-template-columns: auto 1fr;
+  gap: 0 0.7rem;
+  align-items: center;
+  padding: 0.6rem 0.75rem;
+  border: 1px solid var(--border);
+  border-radius: var(--radius);
+  background: var(--card);
+  text-align: start;
+}
+
+.tray button:hover { border-color: var(--tint) }
+
+.tray button[aria-pressed="true"] {
+  border-color: var(--tint);
+  background: color-mix(in oklab, var(--tint) 20%, var(--card));
+  box-shadow: 0 0 0 1px var(--tint);
+}
+
+.tray :global(.mark) { grid-row: span 2; font-size: 1.5rem }
+.tray small { color: var(--muted-foreground) }
