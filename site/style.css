@@ -8,6 +8,7 @@
   --coral: #ff3d71;
   --bone: #e9e7df;
   --sun: #ffd977;
+  --good: #6fe3b4;
 
   /* The page is always under water, so its surfaces are deep blue whatever the device prefers. */
   --background: #061722;
@@ -32,6 +33,19 @@ body {
 .masthead { display: flex; flex-wrap: wrap; gap: 0.5rem 2rem; align-items: center; padding-block: 1rem }
 .masthead h1 { font-size: 1.55rem; font-weight: 600 }
 .masthead h1 i { color: var(--primary-text); font-weight: 400 }
+
+.panel {
+  display: grid;
+  gap: 0.8rem;
+  align-content: start;
+  padding: 1rem 1.1rem 1.1rem;
+  border: 1px solid var(--border);
+  border-radius: 14px;
+  background: var(--card);
+}
+
+.panel h2 { font-size: 1.25rem }
+.tools { --gap: 0.4rem }
 
 /* An element with a treatment's name as its class has that treatment's color in --tint. */
 .shade { --tint: #b7a2ff }

@@ -1,4 +1,5 @@
 // Twelve Tanks of Coral, a game about designing experiments.
+import widgets/tooltips
 import ./art/coral { Gradients }
 import ./views/tanks { TanksScreen }
 
@@ -7,5 +8,6 @@ view Page() {
     <Gradients/>
     <header class="masthead"><h1>"Twelve Tanks " <i>"of"</i> " Coral"</h1></header>
     <main><TanksScreen/></main>
+    <tooltips.Tooltips/>
   </div>
 }

@@ -23,3 +23,8 @@ pub fn give(tab: BrowserTab, treatment: Str, tanks: Str) {
 pub fn mix_in(tab: BrowserTab, tank: Int) -> Text? {
   tab.attribute(css("#tank-{tank}"), "aria-description")
 }
+
+pub fn fill(tab: BrowserTab, choice: Str) {
+  tab.click("Fill")
+  tab.click(choice)
+}

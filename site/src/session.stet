@@ -1,6 +1,7 @@
 // The game in progress, which is saved in the browser and shared by all of its tabs.
 import json { Json }
 import storage
+import extra/undo
 import ./rules/game { Game }
 import ./rules/lab { Tank, Treatment }
 import ./rules/plan { Plan }
@@ -10,11 +11,17 @@ data Saved { game: Game, draft: Plan = Plan {} }
 Saved is Json
 
 var first_reef = random_reef()
+var history = undo.History<Plan>.new()
 
-live store = storage.slot("twelve-tanks", Saved { game: Game(World(@first_reef)) })
+live store = storage.slot(
+  "twelve-tanks",
+  Saved { game: Game(World(@first_reef)) },
+  on.outside_change: @history.clear(),
+)
 
 pub live game = @store.value.game
 pub live draft = @store.value.draft
+pub live can_undo = @history.can_undo()
 
 // Without this, a reload before the first move would deal another reef.
 task save_first_reef {
@@ -24,5 +31,17 @@ task save_first_reef {
 fn random_reef() -> ReefNumber { 1 + Random.below(9999) }
 
 pub fn toggle(tank: Tank, treatment: Treatment) {
-  @store.change(saved => saved.draft.toggle(tank, treatment))
+  var plan = copy @draft
+  plan.toggle(tank, treatment)
+  set_draft(plan)
+}
+
+pub fn set_draft(plan: Plan) {
+  if plan != @draft { @history.record(@draft) }
+  @store.change(saved => saved.draft = plan)
+}
+
+pub fn undo_draft() {
+  var plan = @draft
+  if @history.undo(edit plan) { @store.change(saved => saved.draft = plan) }
 }

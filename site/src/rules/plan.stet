@@ -1,6 +1,6 @@
 // One season's plan, and some quick ways to fill one in.
 import random { Rng }
-import ./lab { Factor, Mix, Shelf, Tank, Treatment, tank_count, tanks_per_shelf }
+import ./lab { Factor, Mix, Pair, Shelf, Tank, Treatment, tank_count, tanks_per_shelf }
 
 pub data Plan { mixes: [Mix; tank_count] = [Mix {}; tank_count] }
 
@@ -48,4 +48,11 @@ pub fn Plan.flipped(self) -> Plan {
   }
 
   plan
+}
+
+// To see what a pair does together takes a tank with both, one with neither, and one with each
+// alone.
+pub fn can_test(plans: [Plan], pair: Pair) -> Bool {
+  mixes = plans.flat_map(plan => plan.mixes)
+  Set.of(mixes.map(mix => (mix.has(pair.first), mix.has(pair.second)))).size == 4
 }

@@ -1,4 +1,6 @@
 import random
+import ./examples { balanced_rows, plan_of }
+import ./lab { pairs }
 
 test "toggling changes one treatment in one tank" (before: Plan, tank: Tank, treatment: Treatment) {
   var after = before
@@ -30,4 +32,17 @@ test "one at a time never puts two treatments together" {
 
 test "flipping swaps every assignment" (plan: Plan, tank: Tank, treatment: Treatment) {
   expect plan.flipped().mixes[tank].has(treatment) != plan.mixes[tank].has(treatment)
+}
+
+test "one season can test every pair, or none" {
+  expect pairs.all(pair => can_test([plan_of(balanced_rows)], pair))
+  expect not pairs.any(pair => can_test([one_at_a_time()], pair))
+}
+
+test "a pair's four kinds of tank may come from different seasons" {
+  pair = Pair { first: :shade, second: :current }
+  together = plan_of(["x", "x"])
+  expect not can_test([together], pair)
+  expect not can_test([together, plan_of(["x"])], pair)
+  expect can_test([together, one_at_a_time()], pair)
 }

@@ -29,3 +29,12 @@
 
 .tray :global(.mark) { grid-row: span 2; font-size: 1.5rem }
 .tray small { color: var(--muted-foreground) }
+
+.tanks > header {
+  display: flex;
+  flex-wrap: wrap;
+  gap: 0.5rem;
+  align-items: center;
+  justify-content: space-between;
+  margin-bottom: 0.9rem;
+}

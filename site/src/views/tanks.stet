@@ -2,7 +2,9 @@
 import ../rules/lab { Treatment, tank_count }
 import ../rules/plan { Plan }
 import ../session
+import ./fill { FillTools }
 import ./marks { Mark }
+import ./planner { PairWeb, Warnings }
 import ./rack { Rack }
 
 // The treatment that a press on a tank adds or removes.
@@ -12,8 +14,14 @@ pub view TanksScreen() {
   <div class="bench">
     <Tray plan={session.draft}/>
     <section class="tanks" aria-label="Tanks">
+      <header><FillTools held={@held}/></header>
       <Rack plan={session.draft} held={@held} on.press={session.toggle(value, @held)}/>
     </section>
+    <aside class="panel">
+      <h2>"Planner"</h2>
+      <PairWeb plan={session.draft} earlier={session.game.plans}/>
+      <Warnings plan={session.draft} earlier={session.game.plans}/>
+    </aside>
   </div>
 }
 
