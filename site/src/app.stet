@@ -1,4 +1,5 @@
 // Twelve Tanks of Coral, a game about designing experiments.
+import widgets/dialog
 import widgets/tooltips
 import ./art/coral { Gradients }
 import ./views/tanks { TanksScreen }
@@ -8,6 +9,7 @@ view Page() {
     <Gradients/>
     <header class="masthead"><h1>"Twelve Tanks " <i>"of"</i> " Coral"</h1></header>
     <main><TanksScreen/></main>
+    <dialog.ConfirmDialog/>
     <tooltips.Tooltips/>
   </div>
 }

@@ -20,9 +20,7 @@ pub fn give(tab: BrowserTab, treatment: Str, tanks: Str) {
   for tank in tanks.words() { tab.click("Tank {tank}") }
 }
 
-pub fn mix_in(tab: BrowserTab, tank: Int) -> Text? {
-  tab.attribute(css("#tank-{tank}"), "aria-description")
-}
+pub fn mix_in(tab: BrowserTab, tank: Int) -> Text { tab.texts(css("#mix-{tank}"))[0] }
 
 pub fn fill(tab: BrowserTab, choice: Str) {
   tab.click("Fill")

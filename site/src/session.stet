@@ -3,7 +3,7 @@ import json { Json }
 import storage
 import extra/undo
 import ./rules/game { Game }
-import ./rules/lab { Tank, Treatment }
+import ./rules/lab { Season, Tank, Treatment }
 import ./rules/plan { Plan }
 import ./rules/world { ReefNumber, World }
 
@@ -44,4 +44,12 @@ pub fn set_draft(plan: Plan) {
 pub fn undo_draft() {
   var plan = @draft
   if @history.undo(edit plan) { @store.change(saved => saved.draft = plan) }
+}
+
+// Does nothing if the season has been run meanwhile, as from another tab.
+pub fn run_season(season: Season, plan: Plan) {
+  @history.clear()
+  @store.change(saved => {
+    if saved.game.run_season(season, plan) { saved.draft = Plan {} }
+  })
 }

@@ -50,7 +50,7 @@ test "undo takes back a scatter or a fill in one step" {
   expect tab.is_disabled("Undo")
   give(tab, "Chill", "A1")
   tab.click("Scatter Chill")
-  expect tab.count(css(".tank[aria-pressed=true]")) == 6
+  expect tab.count(css(".holds")) == 6
   fill(tab, "Empty every tank")
   expect tab.count(css(".gear")) == 0
   tab.click("Undo")

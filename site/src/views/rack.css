@@ -5,9 +5,7 @@
 
 .tank {
   left: calc(1.2cqw + var(--column) * 24.8cqw);
-  display: block;
   width: 23.2cqw;
-  padding: 0;
   overflow: hidden;
   border-radius: 1.2cqw 1.2cqw 0.4cqw 0.4cqw;
   background: #081c29;
@@ -15,8 +13,25 @@
   transition: box-shadow 0.15s, top 0.5s ease, left 0.5s ease;
 }
 
-.tank:enabled:hover { box-shadow: 0 0 0 2px color-mix(in oklab, var(--tint) 55%, transparent) }
-.tank[aria-pressed="true"], .tank[aria-pressed="true"]:enabled:hover { box-shadow: 0 0 0 2px var(--tint) }
+.tank:has(button:hover) { box-shadow: 0 0 0 2px color-mix(in oklab, var(--tint) 55%, transparent) }
+.rack .tank.holds { box-shadow: 0 0 0 2px var(--tint) }
+.tank button { position: absolute; inset: 0; width: 100%; background: none; outline-offset: -3px }
+
+/* The color comes back slowly, and one tank after another. */
+.grown .tank { --bloom-time: 1.6s; --bloom-delay: calc(var(--turn) * 70ms) }
+
+.score {
+  position: absolute;
+  top: 0.7cqw;
+  left: 50%;
+  translate: -50%;
+  padding: 0 1.2cqw;
+  border-radius: 2cqw;
+  background: #04121be0;
+  font-size: max(2.3cqw, 12px);
+  font-weight: 700;
+  line-height: 1.35;
+}
 
 .caption {
   display: flex;

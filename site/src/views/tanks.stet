@@ -1,31 +1,72 @@
 // The screen where seasons are planned and their results come in.
-import ../rules/lab { Treatment, tank_count }
+import icons { Icon }
+import widgets/dialog
+import ../rules/arrange { Order, arrange }
+import ../rules/lab { Season, Treatment, season_count, tank_count }
 import ../rules/plan { Plan }
+import ../rules/warnings { warnings }
 import ../session
 import ./fill { FillTools }
 import ./marks { Mark }
 import ./planner { PairWeb, Warnings }
 import ./rack { Rack }
+import ./wording { headline }
 
-// The treatment that a press on a tank adds or removes.
+// The treatment that a press on a tank adds or removes, and whose tanks are outlined.
 var held = Treatment.shade
+var order = Order.shelf
+
+// Until the player picks a season, the latest is shown.
+var picked: Season? = none
+
+live latest: Season = session.game.next_season() else session.game.plans.size - 1
+live season: Season = min(@picked else @latest, @latest)
+live results = session.game.trials().filter(trial => trial.season == @season)
+live plan = session.game.plans.get(@season) else session.draft
+live is_planning = @results.is_empty()
+
+pub fn show_season(season: Season) { (@picked, @order) = (season, :shelf) }
+
+action run_season(season: Season, plan: Plan) {
+  skip if running
+
+  if warnings(plan).first() is some(warning) {
+    title = "Run season {season + 1} despite the warning?"
+    detail = "{headline(warning)} A season can't be run again."
+    if not await dialog.confirm(title, detail, accept: "Run it anyway", decline: "Keep planning") {
+      return
+    }
+  }
+
+  show_season(season)
+  session.run_season(season, plan)
+  Window.scroll_into_view("rack")
+}
 
 pub view TanksScreen() {
   <div class="bench">
-    <Tray plan={session.draft}/>
-    <section class="tanks" aria-label="Tanks">
-      <header><FillTools held={@held}/></header>
-      <Rack plan={session.draft} held={@held} on.press={session.toggle(value, @held)}/>
+    <Tray/>
+    <section class="tanks" id="rack" aria-label="Tanks">
+      <header>
+        <SeasonPicker/>
+        if @is_planning { <FillTools held={@held}/> } else { <OrderPicker/> }
+      </header>
+      <Rack
+        key={@season}
+        plan={@plan}
+        results={arrange(@results, @order, @held)}
+        held={@held}
+        is_by_shelf={@is_planning or @order == :shelf}
+        on.press={session.toggle(value, @held)}
+      />
     </section>
-    <aside class="panel">
-      <h2>"Planner"</h2>
-      <PairWeb plan={session.draft} earlier={session.game.plans}/>
-      <Warnings plan={session.draft} earlier={session.game.plans}/>
+    <aside class="panel" tabindex="-1">
+      if @is_planning { <Planner/> } else { <Outcome/> }
     </aside>
   </div>
 }
 
-view Tray(plan: Plan) {
+view Tray() {
   <section class="tray" aria-label="Treatments">
     for treatment in Treatment.all {
       <button
@@ -36,8 +77,49 @@ view Tray(plan: Plan) {
       >
         <Mark treatment={treatment}/>
         <b>{treatment.label}</b>
-        <small>"{plan.tanks_with(treatment)}" <span>" of {tank_count} tanks"</span></small>
+        <small>"{@plan.tanks_with(treatment)}" <span>" of {tank_count} tanks"</span></small>
       </button>
     }
   </section>
+}
+
+view SeasonPicker() {
+  <div class="segmented seasons" role="group" aria-label="Season">
+    for season in 0..season_count {
+      <button
+        class="small"
+        aria-pressed={season == @season}
+        disabled={season > @latest}
+        on.click={show_season(season)}
+      >
+        "Season {season + 1}"
+      </button>
+    }
+  </div>
+}
+
+view OrderPicker() {
+  <div class="segmented" role="group" aria-label="Arrange the tanks">
+    for order in Order.all {
+      <button class="small" aria-pressed={order == @order} on.click={@order = order}>
+        "By {if order == :treatment { @held.label } else { order.name }}"
+      </button>
+    }
+  </div>
+}
+
+view Planner() {
+  <h2>"Plan season {@season + 1} of {season_count}"</h2>
+  <PairWeb plan={@plan} earlier={session.game.plans}/>
+  <Warnings plan={@plan} earlier={session.game.plans}/>
+  <button class="primary" on.click={run_season(@season, @plan)}>
+    <Icon name={icons.play}/>"Run season {@season + 1}"
+  </button>
+}
+
+view Outcome() {
+  <h2>"Season {@season + 1} is in"</h2>
+  if session.game.next_season() is some(next) {
+    <button on.click={show_season(next)}>"Plan season {next + 1}"</button>
+  }
 }

@@ -1,5 +1,7 @@
-import test_tabs { css, open_tab }
-import ../player { give, mix_in, open_calm_reef }
+import test_tabs { BrowserTab, becomes_true, css, open_tab }
+import ../player { fill, give, mix_in, open_calm_reef, open_game }
+import ../rules/game { Game }
+import ../rules/world { World }
 
 with test_tabs
 
@@ -10,7 +12,7 @@ test "a press adds the held treatment to a tank, and another removes it" {
   expect [mix_in(tab, 0), mix_in(tab, 1), mix_in(tab, 5)]
     == ["Snails", "untreated", "Shade, Snails"]
   expect tab.texts(css(".tray small"))[..3] == ["1 of 12 tanks", "0 of 12 tanks", "3 of 12 tanks"]
-  expect tab.texts(css(".tank[aria-pressed=true] b")) == ["B2"]
+  expect tab.texts(css(".holds b")) == ["B2"]
   expect tab.count(css("#tank-5 .gear")) == 2 and tab.count(css("#tank-5 .gear.snails")) == 1
 }
 
@@ -20,4 +22,96 @@ test "a half-made plan is still there after a reload, and in another tab" {
   tab.reload()
   expect mix_in(tab, 8) == "Chill"
   expect mix_in(open_tab("/"), 8) == "Chill"
+}
+
+fn scores(tab: BrowserTab) -> List<Text> { tab.texts(css(".score")) }
+
+// The tanks' labels, in the order in which they stand on the screen.
+fn standing_order(tab: BrowserTab) -> Text {
+  places = List.filled_by(12, tank => {
+    box = tab.bounding_box(css("#tank-{tank}"))
+    (box.y, box.x, tab.texts(css("#tank-{tank} b"))[0])
+  })
+
+  places.sorted().map(place => place.2).join(" ")
+}
+
+test "a season gives each tank its color, and then its plan can't be changed" {
+  tab = open_calm_reef()
+  fill(tab, "One treatment at a time")
+  give(tab, "Shade", "C1")
+  give(tab, "Snails", "C1")
+  expect scores(tab) == [] and tab.count(css(".tank button")) == 12
+  tab.click("Run season 1")
+  expect scores(tab).join(" ") == "25 41 25 13 35 45 35 35 47 25 25 25"
+  expect tab.count(css(".tank button")) == 0
+
+  // A score of 41 is 27 of the 64 steps from white to vivid.
+  expect tab.attribute(css("#tank-1 .coral"), "style")?.contains("0.421875") == true
+}
+
+test "rearranging moves the tanks, and they keep their results" {
+  tab = open_calm_reef()
+  fill(tab, "One treatment at a time")
+  give(tab, "Plankton", "B4")
+  tab.click("Run season 1")
+  before = scores(tab)
+
+  tab.click("By color")
+  expect becomes_true(2s, () => standing_order(tab) == "B2 A2 B1 B3 A1 A3 C1 C2 C3 C4 B4 A4")
+  expect not tab.is_visible("Top shelf")
+  tab.click("By Plankton")
+  expect becomes_true(2s, () => standing_order(tab) == "B4 A4 B2 A2 B1 B3 A1 A3 C1 C2 C3 C4")
+  expect scores(tab) == before
+  tab.click("By shelf")
+  expect tab.is_visible("Top shelf")
+}
+
+test "results outlast a reload and later seasons, though a repeat has its own luck" {
+  tab = open_game(Game(World(42)))
+  fill(tab, "One treatment at a time")
+  tab.click("Run season 1")
+  first = scores(tab)
+  tab.reload()
+  expect tab.is_disabled("Season 3") and tab.count(css(".gear")) == 0
+
+  fill(tab, "Repeat last season")
+  tab.click("Run season 2")
+  expect scores(tab).size == 12 and scores(tab) != first and mix_in(tab, 2) == "Snails"
+  tab.click("Season 1")
+  expect scores(tab) == first
+}
+
+test "a plan with a warning is run only if the player insists" {
+  tab = open_calm_reef()
+  tab.click("Run season 1")
+  tab.click("Keep planning")
+  expect scores(tab) == []
+  tab.click("Run season 1")
+  tab.click("Run it anyway")
+  expect scores(tab).size == 12
+}
+
+test "a season that another tab has just run isn't run again" {
+  slow = open_calm_reef()
+  slow.click("Run season 1")
+  quick = open_tab("/")
+  fill(quick, "One treatment at a time")
+  quick.click("Run season 1")
+  slow.click("Run it anyway")
+  expect scores(slow) == scores(quick) and mix_in(slow, 0) == "Shade"
+  expect slow.is_visible("Plan season 2")
+}
+
+test "the planner says when an earlier season separated two treatments" {
+  tab = open_calm_reef()
+  fill(tab, "One treatment at a time")
+  tab.click("Run season 1")
+  tab.click("Plan season 2")
+  expect tab.is_disabled("Undo")
+  fill(tab, "Reverse last season")
+  expect mix_in(tab, 0) == "Current, Snails, Plankton, Minerals, Chill, Moonlight"
+  give(tab, "Shade", "A2")
+  give(tab, "Current", "A1")
+  expect tab.has_text(css(".warnings"), "An earlier season did separate them.")
 }
