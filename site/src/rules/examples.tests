@@ -1,4 +1,5 @@
 // Plans and reefs that several files' tests share.
+import ./game { Game }
 import ./lab { Pair, Treatment }
 import ./plan { Plan }
 import ./world { World }
@@ -42,4 +43,10 @@ pub fn calm_world() -> World {
     sunny: :middle,
     luck: [[0; 12]; 3],
   }
+}
+
+pub fn game_of(world: World, plans: [Plan]) -> Game {
+  var game = Game(world)
+  for season, plan in plans { _ = game.run_season(season, plan) }
+  game
 }
