@@ -1,7 +1,8 @@
 // Plans and reefs that several files' tests share.
 import ./game { Game }
 import ./lab { Pair, Treatment }
-import ./plan { Plan }
+import ./plan { Plan, one_at_a_time }
+import ./theory { Theory }
 import ./world { World }
 
 // Reads a row for each treatment in turn, with an x for each tank that gets it.
@@ -49,4 +50,15 @@ pub fn game_of(world: World, plans: [Plan]) -> Game {
   var game = Game(world)
   for season, plan in plans { _ = game.run_season(season, plan) }
   game
+}
+
+// This is the balanced plan, its reverse, and one treatment at a time.
+pub fn three_plans() -> List<Plan> {
+  [plan_of(balanced_rows), plan_of(balanced_rows).flipped(), one_at_a_time()]
+}
+
+pub fn true_theory(world: World) -> Theory {
+  var theory = Theory { sunny: world.sunny }
+  for treatment in Treatment.all { theory.name(treatment, world.role_of(treatment)) }
+  theory
 }
