@@ -45,6 +45,7 @@ body {
 }
 
 .panel h2 { font-size: 1.25rem }
+.hint { color: var(--muted-foreground); font-size: 0.85rem }
 .tools { --gap: 0.4rem }
 
 /* An element with a treatment's name as its class has that treatment's color in --tint. */

@@ -1,7 +1,7 @@
 // The steps that page tests share.
 import json
 import test_tabs { BrowserTab, css, open_blank_tab }
-import ./rules/examples { calm_world }
+import ./rules/examples { calm_world, game_of, plan_of }
 import ./rules/game { Game }
 
 // Opens the page on a game that was saved earlier.
@@ -25,4 +25,15 @@ pub fn mix_in(tab: BrowserTab, tank: Int) -> Text { tab.texts(css("#mix-{tank}")
 pub fn fill(tab: BrowserTab, choice: Str) {
   tab.click("Fill")
   tab.click(choice)
+}
+
+// In this season, the calm reef gives these colors:
+//   A1 Shade + Snails 47   A2 Shade 25      A3 Snails 25   A4 25
+//   B1 Current 51          B2 Current 51    B3 Current 51  B4 Current 51
+//   C1 Plankton 13         C2 Chill 35      C3 25          C4 25
+pub fn open_notebook() -> BrowserTab {
+  plan = plan_of(["xx", ".... xxxx", "x.x", ".... .... x", "", ".... .... .x"])
+  tab = open_game(game_of(calm_world(), [plan]))
+  tab.click("Notebook")
+  tab
 }

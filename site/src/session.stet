@@ -3,11 +3,12 @@ import json { Json }
 import storage
 import extra/undo
 import ./rules/game { Game }
-import ./rules/lab { Season, Tank, Treatment }
+import ./rules/lab { Season, Shelf, Tank, Treatment }
 import ./rules/plan { Plan }
-import ./rules/world { ReefNumber, World }
+import ./rules/theory { Theory }
+import ./rules/world { ReefNumber, Role, World }
 
-data Saved { game: Game, draft: Plan = Plan {} }
+data Saved { game: Game, draft: Plan = Plan {}, theory: Theory = Theory {} }
 Saved is Json
 
 var first_reef = random_reef()
@@ -20,6 +21,8 @@ live store = storage.slot(
 )
 
 pub live game = @store.value.game
+pub live trials = @game.trials()
+pub live theory = @store.value.theory
 pub live draft = @store.value.draft
 pub live can_undo = @history.can_undo()
 
@@ -53,3 +56,9 @@ pub fn run_season(season: Season, plan: Plan) {
     if saved.game.run_season(season, plan) { saved.draft = Plan {} }
   })
 }
+
+pub fn name_role(treatment: Treatment, role: Role?) {
+  @store.change(saved => saved.theory.name(treatment, role))
+}
+
+pub fn name_sunny(shelf: Shelf?) { @store.change(saved => saved.theory.sunny = shelf) }

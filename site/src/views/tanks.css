@@ -38,3 +38,6 @@
   justify-content: space-between;
   margin-bottom: 0.9rem;
 }
+
+.spotlight { display: grid; gap: 0.4rem; padding: 0.7rem 0.8rem; border-radius: 8px; background: var(--background) }
+.spotlight b { display: flex; gap: 0.45rem; align-items: center }

@@ -2,14 +2,17 @@
 import icons { Icon }
 import widgets/dialog
 import ../rules/arrange { Order, arrange }
+import ../rules/evidence { colors, compare }
 import ../rules/lab { Season, Treatment, season_count, tank_count }
 import ../rules/plan { Plan }
 import ../rules/warnings { warnings }
+import ../screens
 import ../session
 import ./fill { FillTools }
 import ./marks { Mark }
 import ./planner { PairWeb, Warnings }
 import ./rack { Rack }
+import ./strips { Plot, color_axis, describe }
 import ./wording { headline }
 
 // The treatment that a press on a tank adds or removes, and whose tanks are outlined.
@@ -21,7 +24,7 @@ var picked: Season? = none
 
 live latest: Season = session.game.next_season() else session.game.plans.size - 1
 live season: Season = min(@picked else @latest, @latest)
-live results = session.game.trials().filter(trial => trial.season == @season)
+live results = session.trials.filter(trial => trial.season == @season)
 live plan = session.game.plans.get(@season) else session.draft
 live is_planning = @results.is_empty()
 
@@ -118,7 +121,16 @@ view Planner() {
 }
 
 view Outcome() {
+  live comparison = compare(colors(@results), :treatment(@held))
+
   <h2>"Season {@season + 1} is in"</h2>
+  <p class="hint">"Color is scored from 0 to 100. Pick a treatment to outline its tanks."</p>
+  <div class="spotlight {@held.name}">
+    <b><Mark treatment={@held}/>"{@held.label} this season"</b>
+    <Plot comparison={@comparison} axis={color_axis}/>
+    <p class="hint">{describe(@comparison)}</p>
+  </div>
+  <button class="primary" on.click={screens.show(:notebook)}>"Study the results"</button>
   if session.game.next_season() is some(next) {
     <button on.click={show_season(next)}>"Plan season {next + 1}"</button>
   }

@@ -55,3 +55,15 @@ fn reassurance(is_settled: Bool) -> Str {
 }
 
 expect join_with_and(["a"]) == "a" and join_with_and(["a", "b", "c"]) == "a, b and c"
+
+// Rounds to a whole number, with a true minus sign.
+pub fn whole(value: F64) -> Text {
+  rounded = value.round().to_int_clamped()
+  if rounded < 0 { "−{rounded.abs()}" } else { "{rounded}" }
+}
+
+pub fn signed(value: F64) -> Text {
+  if value >= 0.5 { "+{whole(value)}" } else { whole(value) }
+}
+
+expect [-11.6, -0.3, 0.4, 0.5].map(signed) == ["−12", "0", "0", "+1"]

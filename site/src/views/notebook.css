@@ -1,0 +1,1 @@
+.notebook { display: grid; grid-template-columns: minmax(0, 1fr) 23rem; gap: 1.25rem; align-items: start }

@@ -1,0 +1,60 @@
+import test_tabs { css }
+import ../player { fill, open_calm_reef, open_notebook }
+
+with test_tabs
+
+test "the notebook is empty until a season has been run" {
+  tab = open_calm_reef()
+  tab.click("Notebook")
+  expect tab.is_visible("Nothing to study yet")
+  tab.click("Plan season 1")
+  expect tab.is_visible("Run season 1")
+}
+
+test "each difference is the average with, less the average without" {
+  tab = open_notebook()
+  expect tab.texts(css(".difference b")) == ["+1", "+24", "+1", "−24", "0", "−7", "+24", "−16"]
+  expect tab.texts(css("#strip-current .difference")) == ["+24 ± 10"]
+  expect tab.texts(css("#strip-minerals .difference")) == ["Never tried"]
+}
+
+test "the dots and bars stand at their colors" {
+  tab = open_notebook()
+  expect tab.count(css("#strip-shade .having circle")) == 2
+  expect tab.count(css("#strip-shade .lacking circle")) == 10
+  expect tab.attribute(css("#strip-plankton .having circle"), "cx") == "13.0%"
+  expect tab.attribute(css("#strip-current .having .mean"), "x1") == "51.0%"
+  expect tab.attribute(css("#strip-current .lacking .mean"), "x1") == "27.5%"
+}
+
+test "a treatment that has only ever filled one shelf is marked as tangled" {
+  expect open_notebook().texts(css(".tangle")) == [
+    "So far, this can't be told apart from the middle shelf.",
+    "So far, this can't be told apart from Current.",
+  ]
+}
+
+test "the notebook pools the seasons, and the rack's summary doesn't" {
+  tab = open_notebook()
+  tab.click("Tanks")
+  fill(tab, "One treatment at a time")
+  tab.click("Run season 2")
+  tab.click("Current")
+  expect tab.is_visible("With it: 1 tank, averaging 41. Without it: 11 tanks, averaging 28.")
+  tab.click("Study the results")
+  expect tab.attribute(css("#strip-current .plot"), "aria-label")
+    == "With it: 5 tanks, averaging 49. Without it: 19 tanks, averaging 28."
+}
+
+test "verdicts are tallied, kept, and can be taken back" {
+  tab = open_notebook()
+  tab.type("Verdict on Plankton", "Harms")
+  tab.type("Verdict on Shade", "Harms")
+  tab.type("Sunny shelf", "Top shelf")
+  expect tab.texts(css(".tally .over")) == ["Harms 2 of 1"]
+  tab.type("Verdict on Shade", "Not sure")
+  tab.reload()
+  tab.click("Notebook")
+  expect tab.texts(css(".tally .full")) == ["Harms 1 of 1"]
+  expect tab.value("Sunny shelf") == "top"
+}
