@@ -3,6 +3,7 @@ import json
 import test_tabs { BrowserTab, css, open_blank_tab }
 import ./rules/examples { calm_world, game_of, plan_of }
 import ./rules/game { Game }
+import ./rules/lab { Treatment }
 
 // Opens the page on a game that was saved earlier.
 pub fn open_game(game: Game) -> BrowserTab {
@@ -36,4 +37,14 @@ pub fn open_notebook() -> BrowserTab {
   tab = open_game(game_of(calm_world(), [plan]))
   tab.click("Notebook")
   tab
+}
+
+// Gives the verdicts that are right for the calm reef.
+pub fn name_all(tab: BrowserTab) {
+  world = calm_world()
+  for treatment in Treatment.all {
+    tab.type("Verdict on {treatment.label}", world.role_of(treatment).label)
+  }
+
+  tab.type("Sunny shelf", world.sunny.label)
 }

@@ -10,6 +10,12 @@ pub data Axis { low: F64, high: F64 }
 
 pub const color_axis = Axis { low: 0.0, high: 100.0 }
 
+pub fn axis_around_zero(readings: [Reading]) -> Axis {
+  var reach = 20.0
+  while readings.any(reading => reading.value.abs() > reach) { reach += 20.0 }
+  Axis { low: -reach, high: reach }
+}
+
 fn Axis.place(self, value: F64) -> Text {
   "{(100.0 * (value - @low) / (@high - @low)).to_fixed(1)}%"
 }

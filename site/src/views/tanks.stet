@@ -28,7 +28,10 @@ live results = session.trials.filter(trial => trial.season == @season)
 live plan = session.game.plans.get(@season) else session.draft
 live is_planning = @results.is_empty()
 
-pub fn show_season(season: Season) { (@picked, @order) = (season, :shelf) }
+pub fn show_season(season: Season) {
+  (@picked, @order) = (season, :shelf)
+  if screens.current != :tanks { screens.show(:tanks) }
+}
 
 action run_season(season: Season, plan: Plan) {
   skip if running
