@@ -3,7 +3,7 @@ import json { Json }
 import storage
 import extra/undo
 import ./rules/game { Game }
-import ./rules/lab { Season, Shelf, Tank, Treatment }
+import ./rules/lab { Pair, Season, Shelf, Tank, Treatment }
 import ./rules/plan { Plan }
 import ./rules/theory { Theory }
 import ./rules/world { ReefNumber, Role, World }
@@ -62,3 +62,5 @@ pub fn name_role(treatment: Treatment, role: Role?) {
 }
 
 pub fn name_sunny(shelf: Shelf?) { @store.change(saved => saved.theory.sunny = shelf) }
+
+pub fn name_pair(pair: Pair) { @store.change(saved => saved.theory.name_pair(pair)) }

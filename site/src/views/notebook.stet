@@ -1,12 +1,20 @@
 // The screen where the results of every season are pooled, and a theory is built on them.
+import widgets/tabs
 import ../rules/evidence { colors }
 import ../rules/fit { fit }
 import ../session
 import ./naming { Tally }
 import ./strips { Strips, axis_around_zero, color_axis }
 import ./tanks
+import ./teamwork { Teamwork }
 import ./theory_check { TheoryCheck }
 
+table Section | label: Str {
+  singles     | "One by one"
+  pairs       | "In pairs"
+}
+
+var section = Section.singles
 var shows_leftovers = false
 
 live fitted = fit(session.theory, session.trials)
@@ -22,13 +30,7 @@ pub view NotebookScreen() {
     </div>
   } else {
     <div class="notebook">
-      <section class="panel">
-        <header><LeftoverSwitch/></header>
-        <Strips readings={@readings} axis={@axis}/>
-        <p class="hint">
-          "Each dot is one tank in one season, and each bar is an average. A difference that's smaller than its ± could easily be chance."
-        </p>
-      </section>
+      <Findings/>
       <aside class="panel">
         <h2>"Your theory"</h2>
         <Tally/>
@@ -37,6 +39,35 @@ pub view NotebookScreen() {
       </aside>
     </div>
   }
+}
+
+view Findings() {
+  <section class="panel">
+    <header>
+      <tabs.Tabs
+        id="sections"
+        aria-label="Notebook sections"
+        items={Section.all}
+        selected={@section}
+        on.select={@section = value}
+      >
+        view label(section) { {section.label} }
+      </tabs.Tabs>
+      <LeftoverSwitch/>
+    </header>
+    <tabs.Panel id="sections">
+      match @section {
+        :singles => <Strips readings={@readings} axis={@axis}/>
+        :pairs => <Teamwork readings={@readings} are_colors={not @shows_leftovers}/>
+      }
+    </tabs.Panel>
+    <p class="hint">{caption(@section)}</p>
+  </section>
+}
+
+table caption(section: Section) -> Str {
+  :singles => "Each dot is one tank in one season, and each bar is an average. A difference that's smaller than its ± could easily be chance."
+  :pairs   => "Each tile shows how much more two treatments give together than their separate effects add up to. Other effects can fake a bonus, so name the clear ones first, and then subtract your theory."
 }
 
 view LeftoverSwitch() {
