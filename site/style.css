@@ -18,6 +18,7 @@
   --secondary: #153448;
   --accent: #17384d;
   --border: #1f4459;
+  --input: #587f93;
   --foreground: #ecf5f7;
   --muted-foreground: #9dbac7;
 }
@@ -29,6 +30,8 @@ body {
 
 .page { max-width: 88rem; margin-inline: auto; padding: 0 1.5rem 2rem; background: none }
 .page h1, .page h2, .page h3, .page p { margin: 0 }
+
+.page h2 { font-family: var(--font-heading) }
 
 .masthead { display: flex; flex-wrap: wrap; gap: 0.5rem 2rem; align-items: center; padding-block: 1rem }
 .masthead h1 { font-size: 1.55rem; font-weight: 600 }
@@ -44,7 +47,7 @@ body {
   background: var(--card);
 }
 
-.panel h2 { font-size: 1.25rem }
+.panel h2 { font-size: 1.35rem }
 .hint { color: var(--muted-foreground); font-size: 0.85rem }
 .tools { --gap: 0.4rem }
 

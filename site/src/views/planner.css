@@ -20,6 +20,6 @@
 .web line.testable { stroke: var(--primary-text); stroke-width: 1.5 }
 .web line.earlier { stroke: #7fa6b8 }
 .web circle { fill: var(--background); stroke: var(--border) }
-.web g { color: var(--tint); font-size: 14px }
+.web g { color: var(--tint) }
 .web figcaption { margin: 0; color: var(--muted-foreground); font-size: 0.8rem }
 .web b { display: block; color: var(--foreground); font-size: 1.05rem }

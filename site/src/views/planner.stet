@@ -47,7 +47,7 @@ pub view PairWeb(plan: Plan, earlier: List<Plan>) {
         (x, y) = corner(treatment)
         <g class={treatment.name} transform="translate({x} {y})">
           <circle r="11"/>
-          <svg x="-7" y="-7" width="14" height="14"><Icon name={icon_of(treatment)}/></svg>
+          <g transform="scale(0.6) translate(-12 -12)"><Icon name={icon_of(treatment)}/></g>
         </g>
       }
     </svg>

@@ -22,12 +22,12 @@
 
 .score {
   position: absolute;
-  top: 0.7cqw;
+  bottom: 3.6cqw;
   left: 50%;
   translate: -50%;
   padding: 0 1.2cqw;
-  border-radius: 2cqw;
-  background: #04121be0;
+  border-radius: 1.2cqw 1.2cqw 0 0;
+  background: #081c29;
   font-size: max(2.3cqw, 12px);
   font-weight: 700;
   line-height: 1.35;

@@ -15,7 +15,7 @@
 .legend i::before { content: "● "; color: #6d8a99 }
 .legend .with::before { color: var(--foreground) }
 
-.shelf { --tint: var(--sun) }
+.shelf { --tint: #f5a3b5 }
 #strip-top { border-color: var(--border); border-top-width: 3px }
 .question { align-self: end; color: var(--muted-foreground); font-size: 0.8rem }
 

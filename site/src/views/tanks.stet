@@ -133,8 +133,14 @@ view Outcome() {
     <Plot comparison={@comparison} axis={color_axis}/>
     <p class="hint">{describe(@comparison)}</p>
   </div>
-  <button class="primary" on.click={screens.show(:notebook)}>"Study the results"</button>
+
+  // These buttons appear where Run was, so they ignore the second half of a double click.
+  <button class="primary" on.click={if event.click_count < 2 { screens.show(:notebook) }}>
+    "Study the results"
+  </button>
   if session.game.next_season() is some(next) {
-    <button on.click={show_season(next)}>"Plan season {next + 1}"</button>
+    <button on.click={if event.click_count < 2 { show_season(next) }}>
+      "Plan season {next + 1}"
+    </button>
   }
 }

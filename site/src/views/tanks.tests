@@ -115,3 +115,10 @@ test "the planner says when an earlier season separated two treatments" {
   give(tab, "Current", "A1")
   expect tab.has_text(css(".warnings"), "An earlier season did separate them.")
 }
+
+test "a double click on Run uses one season, and stays to watch it" {
+  tab = open_calm_reef()
+  fill(tab, "One treatment at a time")
+  tab.double_click("Run season 1")
+  expect tab.is_visible("Season 1 is in") and tab.is_disabled("Season 3")
+}

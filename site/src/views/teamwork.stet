@@ -14,7 +14,7 @@ pub view Teamwork(readings: List<Reading>, are_colors: Bool) {
   var picked: Pair? = none
 
   live leader = pairs.max_by(pair => rank(square(readings, pair))) else pairs[0]
-  live shown = @picked else @leader
+  live shown = @picked else session.theory.pair() else @leader
 
   <div class="teamwork">
     <div class="tiles">

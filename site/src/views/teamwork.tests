@@ -1,5 +1,6 @@
 import test_tabs { css }
-import ../player { open_notebook }
+import ../player { open_game, open_notebook }
+import ../rules/examples { calm_world, game_of, three_plans }
 
 with test_tabs
 
@@ -33,4 +34,13 @@ test "naming a pair replaces the one before" {
   tab.click("One by one")
   expect ["Shade", "Snails", "Chill"].map(name => tab.value("Verdict on {name}"))
     == ["partner", "partner", ""]
+}
+
+test "the named pair stays in view, though subtracting it takes away its lead" {
+  tab = open_game(game_of(calm_world(), three_plans()))
+  tab.click("Notebook")
+  tab.click("In pairs")
+  tab.click("Subtract my theory")
+  tab.click("Name these as the pair")
+  expect tab.texts(css(".closeup h3")) == ["Shade + Snails"]
 }
