@@ -3,6 +3,7 @@ import widgets/tabs
 import ../rules/evidence { colors }
 import ../rules/fit { fit }
 import ../session
+import ./logbook { DownloadButton, Logbook }
 import ./naming { Tally }
 import ./strips { Strips, axis_around_zero, color_axis }
 import ./tanks
@@ -12,6 +13,7 @@ import ./theory_check { TheoryCheck }
 table Section | label: Str {
   singles     | "One by one"
   pairs       | "In pairs"
+  logbook     | "Logbook"
 }
 
 var section = Section.singles
@@ -53,12 +55,17 @@ view Findings() {
       >
         view label(section) { {section.label} }
       </tabs.Tabs>
-      <LeftoverSwitch/>
+      if @section == :logbook {
+        <DownloadButton trials={session.trials}/>
+      } else {
+        <LeftoverSwitch/>
+      }
     </header>
     <tabs.Panel id="sections">
       match @section {
         :singles => <Strips readings={@readings} axis={@axis}/>
         :pairs => <Teamwork readings={@readings} are_colors={not @shows_leftovers}/>
+        :logbook => <Logbook trials={session.trials}/>
       }
     </tabs.Panel>
     <p class="hint">{caption(@section)}</p>
@@ -68,6 +75,7 @@ view Findings() {
 table caption(section: Section) -> Str {
   :singles => "Each dot is one tank in one season, and each bar is an average. A difference that's smaller than its ± could easily be chance."
   :pairs   => "Each tile shows how much more two treatments give together than their separate effects add up to. Other effects can fake a bonus, so name the clear ones first, and then subtract your theory."
+  :logbook => "Press a heading to sort by it. What do the most colorful tanks have in common?"
 }
 
 view LeftoverSwitch() {

@@ -1,0 +1,69 @@
+// Every result, in a table that can be sorted and taken away.
+import browser
+import fields
+import icons { Icon }
+import extra/data_table
+import ../art/coral { vividness }
+import ../rules/game { Trial }
+import ../rules/lab { Mix, Treatment, shelf_of, tank_label }
+import ./marks { MixMarks, describe_mix }
+
+data Row { season: Int, tank: Text, treatments: Text, color: Int, mix: List<Treatment> }
+Row is fields.Fields
+
+fn row_for(trial: Trial) -> Row {
+  Row {
+    season: trial.season + 1,
+    tank: tank_label(trial.tank),
+    treatments: describe_mix(trial.mix),
+    color: trial.color,
+    mix: trial.mix.treatments(),
+  }
+}
+
+pub view Logbook(trials: List<Trial>) {
+  live columns = [
+    data_table.column("season", "Season"),
+    data_table.column("tank", "Tank"),
+    data_table.column("treatments", "Treatments"),
+    data_table.column("color", "Color"),
+  ]
+
+  live table = data_table.table(
+    trials.map(row_for),
+    row => "{row.season} {row.tank}",
+    @columns,
+    is_paged: false,
+  )
+
+  <data_table.Table table={@table} label="Results" cards={false} style.max-height="30rem">
+    view cell(row, field) {
+      match field {
+        "treatments" => <span class="given">
+          <MixMarks mix={Mix.of(row.mix)}/><span class="wide-only">{row.treatments}</span>
+        </span>
+        "color" => <span class="swatch" style.--life={vividness(F64(row.color))}>{row.color}</span>
+        else => "{@table.cell_text(row, field)}"
+      }
+    }
+  </data_table.Table>
+}
+
+pub view DownloadButton(trials: List<Trial>) {
+  <button class="small" on.click={Files.download(File([to_csv(trials)], "coral-trials.csv"))}>
+    <Icon name={icons.download}/>"Download CSV"
+  </button>
+}
+
+// Each treatment has a column of ones and zeros, as a statistics program expects. No value can
+// hold a comma or a quote, so none is escaped.
+fn to_csv(trials: [Trial]) -> Text {
+  var text = "season,tank,shelf,{Treatment.all.map(treatment => treatment.name).join(",")},color\n"
+  for trial in trials {
+    given = Treatment.all.map(treatment => if trial.mix.has(treatment) { "1" } else { "0" })
+    text.add("{trial.season + 1},{tank_label(trial.tank)},{shelf_of(trial.tank).name},")
+    text.add("{given.join(",")},{trial.color}\n")
+  }
+
+  text
+}

@@ -1,0 +1,26 @@
+import test_tabs { css }
+import ../player { open_notebook }
+
+with test_tabs
+
+test "the logbook lists each result, and sorting keeps it with its tank" {
+  tab = open_notebook()
+  tab.click("Logbook")
+  expect tab.texts(css(".swatch")).join(" ") == "47 25 25 25 51 51 51 51 13 35 25 25"
+  expect tab.texts(css("tbody tr"))[0] == "1 A1 Shade, Snails 47"
+  tab.click("Color")
+  expect tab.texts(css(".swatch")).join(" ") == "13 25 25 25 25 25 35 47 51 51 51 51"
+  expect tab.texts(css("tbody tr"))[0] == "1 C1 Plankton 13"
+}
+
+test "the download has a row for each result" {
+  tab = open_notebook()
+  tab.click("Logbook")
+  tab.click("Download CSV")
+  lines = tab.downloads()[0].text().lines()
+  expect lines.size == 13
+  expect lines[0]
+    == "season,tank,shelf,shade,current,snails,plankton,minerals,chill,moonlight,color"
+  expect lines[1] == "1,A1,top,1,0,1,0,0,0,0,47"
+  expect lines[10] == "1,C2,bottom,0,0,0,0,0,1,0,35"
+}
