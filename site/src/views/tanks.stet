@@ -134,13 +134,8 @@ view Outcome() {
     <p class="hint">{describe(@comparison)}</p>
   </div>
 
-  // These buttons appear where Run was, so they ignore the second half of a double click.
-  <button class="primary" on.click={if event.click_count < 2 { screens.show(:notebook) }}>
-    "Study the results"
-  </button>
+  <button class="primary" on.click={screens.show(:notebook)}>"Study the results"</button>
   if session.game.next_season() is some(next) {
-    <button on.click={if event.click_count < 2 { show_season(next) }}>
-      "Plan season {next + 1}"
-    </button>
+    <button on.click={show_season(next)}>"Plan season {next + 1}"</button>
   }
 }
