@@ -1,0 +1,80 @@
+// Compares the player's report with the truth, and finds what their design had to do with it.
+import ./evidence { tangled_with }
+import ./game { Game, Trial }
+import ./lab { Factor, Mix, Treatment, factors, shelf_of, treatment_count }
+import ./plan { can_test }
+import ./theory { Theory }
+import ./world { World, sun_gain }
+
+// There's a verdict for each treatment, and one for the sunny shelf.
+pub const verdict_count = treatment_count + 1
+
+// A smaller distortion than this is lost in the natural variation.
+const noticeable = 3.0
+
+pub fn right_verdicts(world: World, theory: Theory) -> Int {
+  roles = Treatment.all.count(treatment => theory.role_of(treatment) == world.role_of(treatment))
+  roles + (if theory.sunny == world.sunny { 1 } else { 0 })
+}
+
+// The share of the best recipe's gain that this one gets. It's negative if the recipe does harm.
+pub fn percent_restored(world: World, recipe: Mix) -> Int {
+  claim result <= 100
+  claim (result == 100) == (world.effect(recipe) == world.effect(world.best_recipe()))
+  claim (result > 0) == (world.effect(recipe) > 0) and (result < 0) == (world.effect(recipe) < 0)
+
+  100 * world.effect(recipe) / world.effect(world.best_recipe())
+}
+
+pub type Lesson =
+  | pair_never_met
+  | pair_incomplete
+  | pair_tested(tanks: Int)
+  | never_compared(List<Treatment>)
+  | tangled(List<Factor>)
+  | flattered(Treatment, points: F64)
+  | sun_balanced
+
+pub fn lessons(game: Game) -> List<Lesson> {
+  trials = game.trials()
+  (compared, constant) = (
+    Treatment.all.filter(treatment => is_compared(trials, treatment)),
+    Treatment.all.filter(treatment => not is_compared(trials, treatment)),
+  )
+
+  var found: List<Lesson> = [pair_lesson(game)]
+  if not constant.is_empty() { found.push(:never_compared(constant)) }
+  for treatment in compared {
+    others = tangled_with(trials, :treatment(treatment))
+    group = factors.filter(factor => factor == :treatment(treatment) or others.has(factor))
+    if group.size > 1 and not found.has(:tangled(group)) { found.push(:tangled(group)) }
+  }
+
+  if compared.max_by(treatment => sun_bias(game, treatment).abs().ordered_bits()) is some(worst) {
+    bias = sun_bias(game, worst)
+    found.push(if bias.abs() >= noticeable { :flattered(worst, bias) } else { :sun_balanced })
+  }
+
+  found
+}
+
+fn is_compared(trials: [Trial], treatment: Treatment) -> Bool {
+  0 < trials.count(trial => trial.mix.has(treatment)) < trials.size
+}
+
+fn pair_lesson(game: Game) -> Lesson {
+  pair = game.world.pair
+  together = game.trials().count(trial => trial.mix.has(pair.first) and trial.mix.has(pair.second))
+  if together == 0 { return :pair_never_met }
+  if can_test(game.plans, pair) { :pair_tested(together) } else { :pair_incomplete }
+}
+
+// How much of the difference that the notebook showed for this treatment was really sunshine.
+fn sun_bias(game: Game, treatment: Treatment) -> F64 {
+  F64(sun_gain) * (sunny_share(game, treatment, true) - sunny_share(game, treatment, false))
+}
+
+fn sunny_share(game: Game, treatment: Treatment, is_given: Bool) -> F64 {
+  side = game.trials().filter(trial => trial.mix.has(treatment) == is_given)
+  F64(side.count(trial => shelf_of(trial.tank) == game.world.sunny)) / F64(side.size)
+}
