@@ -47,9 +47,27 @@ body {
   background: var(--card);
 }
 
+.panel > header { display: flex; flex-wrap: wrap; gap: 0.5rem 1rem; align-items: center; justify-content: space-between }
 .panel h2 { font-size: 1.35rem }
 .hint { color: var(--muted-foreground); font-size: 0.85rem }
 .tools { --gap: 0.4rem }
+
+/* There's a card for each treatment, and one for the sunny shelf. */
+.cards { display: grid; grid-template-columns: repeat(8, minmax(0, 1fr)); gap: 0.5rem; margin: 0; padding: 0; list-style: none }
+
+:where(.cards li) {
+  display: grid;
+  gap: 0.5rem;
+  align-content: start;
+  margin: 0;
+  padding: 0.6rem 0.5rem;
+  border: 1px solid var(--border);
+  border-radius: var(--radius);
+  background: var(--background);
+}
+
+.cards b { display: flex; gap: 0.4rem; align-items: center }
+.cards b .mark { font-size: 1.2rem }
 
 /* An element with a treatment's name as its class has that treatment's color in --tint. */
 .shade { --tint: #b7a2ff }
@@ -59,6 +77,7 @@ body {
 .minerals { --tint: #ff9d5c }
 .chill { --tint: #b5f5f7 }
 .moonlight { --tint: #fbee8c }
+.sun { --tint: var(--sun) }
 
 .mark { display: inline-flex; color: var(--tint) }
 .mark svg { width: 1em; height: 1em }

@@ -5,6 +5,7 @@ import widgets/tooltips
 import ./art/coral { Gradients }
 import ./screens { Screen }
 import ./views/notebook { NotebookScreen }
+import ./views/reef { ReefScreen }
 import ./views/tanks { TanksScreen }
 
 view Page() {
@@ -27,6 +28,7 @@ view Page() {
         match screens.current {
           :tanks => <TanksScreen/>
           :notebook => <NotebookScreen/>
+          :reef => <ReefScreen/>
         }
       </tabs.Panel>
     </main>

@@ -48,3 +48,10 @@ pub fn name_all(tab: BrowserTab) {
 
   tab.type("Sunny shelf", world.sunny.label)
 }
+
+pub fn treat_reef(tab: BrowserTab, recipe: Str) {
+  tab.click("Reef")
+  for name in recipe.words() { tab.click("Load {name}") }
+  tab.click("Treat the reef")
+  tab.click("Yes, treat it")
+}

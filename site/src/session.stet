@@ -2,13 +2,13 @@
 import json { Json }
 import storage
 import extra/undo
-import ./rules/game { Game }
-import ./rules/lab { Pair, Season, Shelf, Tank, Treatment }
+import ./rules/game { Game, Report, recipe_limit }
+import ./rules/lab { Mix, Pair, Season, Shelf, Tank, Treatment }
 import ./rules/plan { Plan }
 import ./rules/theory { Theory }
 import ./rules/world { ReefNumber, Role, World }
 
-data Saved { game: Game, draft: Plan = Plan {}, theory: Theory = Theory {} }
+data Saved { game: Game, draft: Plan = Plan {}, theory: Theory = Theory {}, recipe: Mix = Mix {} }
 Saved is Json
 
 var first_reef = random_reef()
@@ -22,9 +22,13 @@ live store = storage.slot(
 
 pub live game = @store.value.game
 pub live trials = @game.trials()
-pub live theory = @store.value.theory
 pub live draft = @store.value.draft
 pub live can_undo = @history.can_undo()
+
+// Once the reef has been treated, these are the ones that were handed in.
+pub live theory = @game.report?.theory else @store.value.theory
+pub live recipe = @game.report?.recipe else @store.value.recipe
+pub live is_over = @game.report is not none
 
 // Without this, a reload before the first move would deal another reef.
 task save_first_reef {
@@ -64,3 +68,11 @@ pub fn name_role(treatment: Treatment, role: Role?) {
 pub fn name_sunny(shelf: Shelf?) { @store.change(saved => saved.theory.sunny = shelf) }
 
 pub fn name_pair(pair: Pair) { @store.change(saved => saved.theory.name_pair(pair)) }
+
+pub fn load(treatment: Treatment, is_loaded: Bool) {
+  @store.change(saved => {
+    if not is_loaded or saved.recipe.size() < recipe_limit { saved.recipe.set(treatment, is_loaded) }
+  })
+}
+
+pub fn treat_reef(report: Report) { @store.change(saved => { _ = saved.game.treat_reef(report) }) }

@@ -9,6 +9,7 @@ pub view RolePicker(treatment: Treatment) {
   <select
     aria-label="Verdict on {treatment.label}"
     class.named={@role is not none}
+    disabled={session.is_over}
     value={@role}
     on.change={session.name_role(treatment, value)}
   >
@@ -23,6 +24,7 @@ pub view SunnyPicker() {
   <select
     aria-label="Sunny shelf"
     class.named={session.theory.sunny is not none}
+    disabled={session.is_over}
     value={session.theory.sunny}
     on.change={session.name_sunny(value)}
   >

@@ -2,6 +2,7 @@
 import widgets/tabs
 import ../rules/evidence { colors }
 import ../rules/fit { fit }
+import ../screens
 import ../session
 import ./logbook { DownloadButton, Logbook }
 import ./naming { Tally }
@@ -88,5 +89,7 @@ view LeftoverSwitch() {
 view NextStep() {
   if session.game.next_season() is some(next) {
     <button class="primary" on.click={tanks.show_season(next)}>"Plan season {next + 1}"</button>
+  } else {
+    <button class="primary" on.click={screens.show(:reef)}>"Go to the reef"</button>
   }
 }

@@ -1,0 +1,138 @@
+// The screen where the player names the effects, loads the boat and treats the reef.
+import icons { Icon }
+import widgets/dialog
+import ../art/seascape { Seascape }
+import ../rules/debrief { percent_restored }
+import ../rules/game { Report, recipe_limit }
+import ../rules/lab { Treatment, season_count }
+import ../rules/world { untreated_color }
+import ../session
+import ./marks { Mark, describe_mix, icon_of }
+import ./naming { RolePicker, SunnyPicker }
+
+live world = session.game.world
+live treated_with = session.game.report?.recipe
+live color = @treated_with.map(recipe => @world.reef_color(recipe))
+live percent = @treated_with.map(recipe => percent_restored(@world, recipe)) else 0
+
+action treat_reef(report: Report) {
+  skip if running
+
+  if await dialog.confirm(
+    "Treat the reef?",
+    last_words(report),
+    accept: "Yes, treat it",
+    decline: "Not yet",
+  ) {
+    session.treat_reef(report)
+    Window.scroll_into_view("masthead")
+  }
+}
+
+fn last_words(report: Report) -> Text {
+  var text = if report.recipe.size() == 0 {
+    "The boat is empty."
+  } else {
+    "The boat has {describe_mix(report.recipe)}."
+  }
+
+  seasons_left = season_count - session.game.plans.size
+  if seasons_left > 0 {
+    text.add(" You still have {seasons_left.with_noun("season", "seasons")} to use.")
+  }
+
+  open = report.theory.open_questions()
+  if open > 0 {
+    text.add(" You've left {open.with_noun("verdict", "verdicts")} open.")
+  }
+
+  text + " This ends the game, and shows the answers."
+}
+
+pub view ReefScreen() {
+  <div class="reef">
+    <div class="scene">
+      <Seascape color={@color} percent_restored={@percent}>
+        for at, treatment in session.recipe.treatments() key treatment {
+          <g class="crate {treatment.name}" transform="translate({at * 27 - 76} -34)">
+            <rect width="25" height="25" rx="3"/>
+            <g transform="translate(3.5 3.5) scale(0.75)"><Icon name={icon_of(treatment)}/></g>
+          </g>
+        }
+      </Seascape>
+      <hgroup role="status">
+        if @color is some(color) {
+          <h2>{headline(@percent)}</h2>
+          <p>
+            "Its color went from {untreated_color} to {color}. The best recipe gives {@world.reef_color(@world.best_recipe())}."
+          </p>
+        } else {
+          <h2>"Reef {@world.number} is waiting"</h2>
+          <p>"You can treat it only once. There's no sunny shelf out here."</p>
+        }
+      </hgroup>
+    </div>
+    if session.game.report is none { <Loading/> }
+  </div>
+}
+
+fn headline(percent: Int) -> Text {
+  match percent {
+    100 => "The reef is fully restored"
+    0 => "The reef hasn't changed"
+    1..=99 => "The reef is {percent}% restored"
+    else => "The reef is paler than before"
+  }
+}
+
+view Loading() {
+  live room = recipe_limit - session.recipe.size()
+  live has_results = not session.trials.is_empty()
+
+  <section class="panel">
+    <header>
+      <hgroup>
+        <h2>"Name the effects, and load the boat"</h2>
+        <p class="hint">
+          if not @has_results {
+            "Run at least one season in the tanks first."
+          } else if @room > 0 {
+            "There's room for {@room.with_noun("more treatment", "more treatments")}."
+          } else {
+            "The boat is full. Unload one treatment to make room for another."
+          }
+        </p>
+      </hgroup>
+      <button
+        class="primary"
+        disabled={not @has_results}
+        on.click={treat_reef(Report { theory: session.theory, recipe: session.recipe })}
+      >
+        <Icon name={icons.sailboat}/>"Treat the reef"
+      </button>
+    </header>
+    <ul class="cards">
+      for treatment in Treatment.all {
+        is_loaded = session.recipe.has(treatment)
+        <li class={treatment.name} class.loaded={is_loaded}>
+          <b><Mark treatment={treatment}/>{treatment.label}</b>
+          <RolePicker treatment={treatment}/>
+          <label>
+            <input
+              type="checkbox"
+              aria-label="Load {treatment.label}"
+              checked={is_loaded}
+              disabled={@room == 0 and not is_loaded}
+              on.change={session.load(treatment, checked)}
+            />
+            "Load"
+          </label>
+        </li>
+      }
+      <li class="sun">
+        <b><span class="mark"><Icon name={icons.sun}/></span>"Sunny shelf"</b>
+        <SunnyPicker/>
+      </li>
+    </ul>
+  </section>
+}

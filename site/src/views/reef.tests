@@ -1,0 +1,58 @@
+import test_tabs { css }
+import ../player { open_calm_reef, open_notebook, treat_reef }
+
+with test_tabs
+
+test "the reef can't be treated before any season" {
+  tab = open_calm_reef()
+  tab.click("Reef")
+  expect tab.is_disabled("Treat the reef")
+  expect tab.is_visible("Run at least one season in the tanks first.")
+}
+
+test "the boat holds four treatments" {
+  tab = open_notebook()
+  tab.click("Reef")
+  for name in ["Shade", "Current", "Snails", "Plankton"] { tab.click("Load {name}") }
+  expect tab.is_disabled("Load Chill") and tab.count(css(".crate")) == 4
+  tab.click("Load Plankton")
+  expect tab.is_visible("There's room for 1 more treatment.") and not tab.is_disabled("Load Chill")
+}
+
+test "the reef gets the recipe's true effect" {
+  (recipe, title, score, fish) = each(
+    ("Shade Current Snails Chill", "The reef is fully restored", 73, 22),
+    ("Shade Current Chill", "The reef is 54% restored", 51, 11),
+    ("Snails", "The reef hasn't changed", 25, 0),
+    ("Plankton", "The reef is paler than before", 13, 0),
+  )
+
+  tab = open_notebook()
+  treat_reef(tab, recipe)
+  expect tab.texts(css(".scene h2")) == [title]
+  expect tab.is_visible("Its color went from 25 to {score}. The best recipe gives 73.")
+  expect tab.count(css(".fish")) == fish
+}
+
+test "the player is told what they'd give up, and can turn back" {
+  tab = open_notebook()
+  tab.type("Sunny shelf", "Top shelf")
+  tab.click("Reef")
+  tab.click("Treat the reef")
+  expect tab.has_text(
+    css("dialog"),
+    "The boat is empty. You still have 2 seasons to use. You've left 7 verdicts open.",
+  )
+  tab.click("Not yet")
+  expect tab.is_visible("Reef 1 is waiting")
+}
+
+test "once the reef is treated, no season or verdict can be added" {
+  tab = open_notebook()
+  treat_reef(tab, "Current")
+  tab.reload()
+  tab.click("Tanks")
+  expect tab.is_disabled("Season 2") and tab.is_visible("Season 1 is in")
+  tab.click("Notebook")
+  expect tab.is_disabled("Verdict on Shade") and tab.is_disabled("Sunny shelf")
+}
