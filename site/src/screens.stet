@@ -3,7 +3,7 @@
 pub table Screen | label: Str {
   tanks          | "Tanks"
   notebook       | "Notebook"
-  reef | "Reef"
+  reef           | "Reef"
 }
 
 pub var current = Screen.tanks

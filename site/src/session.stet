@@ -71,8 +71,12 @@ pub fn name_pair(pair: Pair) { @store.change(saved => saved.theory.name_pair(pai
 
 pub fn load(treatment: Treatment, is_loaded: Bool) {
   @store.change(saved => {
-    if not is_loaded or saved.recipe.size() < recipe_limit { saved.recipe.set(treatment, is_loaded) }
+    if not is_loaded or saved.recipe.size() < recipe_limit {
+      saved.recipe.set(treatment, is_loaded)
+    }
   })
 }
 
-pub fn treat_reef(report: Report) { @store.change(saved => { _ = saved.game.treat_reef(report) }) }
+pub fn treat_reef(report: Report) {
+  @store.change(saved => { _ = saved.game.treat_reef(report) })
+}

@@ -2,7 +2,7 @@
 import ../rules/lab { Mix, Treatment }
 import ./coral { Coral }
 
-pub view Aquarium(seed: Int, mix: Mix, color: F64?, is_sunny: Bool = false) {
+pub view Aquarium(seed: Int, mix: Mix, color: F64?, is_sunny: Bool) {
   <svg class="aquarium" viewBox="0 0 160 120" aria-hidden="true">
     <rect class="glass" width="160" height="120"/>
     <path fill="url(#water)" d="M0 12q20-4 40 0t40 0 40 0 40 0V120H0Z"/>

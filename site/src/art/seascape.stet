@@ -65,17 +65,25 @@ pub view Seascape(color: Int?, percent_restored: Int, children: view()) {
     viewBox="0 0 {width} 420"
     preserveAspectRatio="xMaxYMid slice"
     role="img"
-    aria-label={if color is some(score) { "The reef, with a color of {score}" } else { "The bleached reef" }}
+    aria-label={
+      if color is some(score) { "The reef, with a color of {score}" } else { "The bleached reef" }
+    }
   >
     <rect class="sky" width={width} height="70"/>
-    <g transform="translate(1010 56)"><g class="boat">
-      children()
-      <path class="cabin" d="M34-8v-24h26l10 24Z"/>
-      <path class="window" d="M41-26h14l5 11H41Z"/>
-      <path class="hull" d="M-84-9H96L76 14H-74Z"/>
-    </g></g>
+    <g transform="translate(1010 56)">
+      <g class="boat">
+        children()
+        <path class="cabin" d="M34-8v-24h26l10 24Z"/>
+        <path class="window" d="M41-26h14l5 11H41Z"/>
+        <path class="hull" d="M-84-9H96L76 14H-74Z"/>
+      </g>
+    </g>
     <path fill="url(#water)" d="M0 62q50-8 100 0{"t100 0".repeat(11)}V420H0Z"/>
-    <path class="rays" fill="url(#beam)" d="M520 72h60L430 400H290ZM690 72h34L660 400H580ZM830 72h70L900 400H770ZM1110 72h40l40 338h-90Z"/>
+    <path
+      class="rays"
+      fill="url(#beam)"
+      d="M520 72h60L430 400H290ZM690 72h34L660 400H580ZM830 72h70L900 400H770ZM1110 72h40l40 338h-90Z"
+    />
     for at, bank in banks key at {
       <g class="bank depth-{at}">
         for colony in bank.plant() {

@@ -1,7 +1,7 @@
 // The twelve tanks on their shelves.
 import ../art/aquarium { Aquarium }
 import ../rules/game { Trial }
-import ../rules/lab { Shelf, Tank, Treatment, tank_count, tank_label, tanks_per_shelf }
+import ../rules/lab { Shelf, Tank, Treatment, shelf_of, tank_count, tank_label, tanks_per_shelf }
 import ../rules/plan { Plan }
 import ./marks { MixMarks, describe_mix }
 
@@ -12,12 +12,15 @@ pub view Rack(
   results: List<Trial>,
   held: Treatment,
   is_by_shelf: Bool,
+  sunny: Shelf?,
   on.press: Tank,
 ) {
   <div class="rack {held.name}" class.grown={not results.is_empty()}>
     for shelf in Shelf.all {
       <div class="plank" style.--row={Int(shelf)}>
-        if is_by_shelf { {shelf.label} }
+        if is_by_shelf {
+          if shelf == sunny { "{shelf.label}, in the sun" } else { {shelf.label} }
+        }
       </div>
     }
     for tank in 0..tank_count {
@@ -32,7 +35,12 @@ pub view Rack(
         style.--column={place % tanks_per_shelf}
         style.--turn={tank}
       >
-        <Aquarium seed={tank} mix={mix} color={color.map(score => F64(score))}/>
+        <Aquarium
+          seed={tank}
+          mix={mix}
+          color={color.map(score => F64(score))}
+          is_sunny={sunny == shelf_of(tank)}
+        />
         <div class="caption"><b>{tank_label(tank)}</b><MixMarks mix={mix}/></div>
         <span class="sr-only" id="mix-{tank}">{describe_mix(mix)}</span>
         if color is some(score) {

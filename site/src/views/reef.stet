@@ -7,8 +7,10 @@ import ../rules/game { Report, recipe_limit }
 import ../rules/lab { Treatment, season_count }
 import ../rules/world { untreated_color }
 import ../session
+import ./answers { Answers }
 import ./marks { Mark, describe_mix, icon_of }
 import ./naming { RolePicker, SunnyPicker }
+import ./tanks
 
 live world = session.game.world
 live treated_with = session.game.report?.recipe
@@ -72,7 +74,13 @@ pub view ReefScreen() {
         }
       </hgroup>
     </div>
-    if session.game.report is none { <Loading/> }
+    if session.is_over {
+      <Answers game={session.game} theory={session.theory}>
+        <button on.click={tanks.show_season(0)}>"See your tanks in the sun"</button>
+      </Answers>
+    } else {
+      <Loading/>
+    }
   </div>
 }
 

@@ -63,6 +63,7 @@ pub view TanksScreen() {
         results={arrange(@results, @order, @held)}
         held={@held}
         is_by_shelf={@is_planning or @order == :shelf}
+        sunny={if session.is_over { session.game.world.sunny } else { none }}
         on.press={session.toggle(value, @held)}
       />
     </section>

@@ -64,7 +64,10 @@ view Closeup(pair: Pair, square: Square, are_colors: Bool) {
       <Corner label="Both" readings={square.both} are_colors={are_colors}/>
     </div>
     <p class="hint">{explain(square)}</p>
-    <button disabled={session.is_over or session.theory.pair() == pair} on.click={session.name_pair(pair)}>
+    <button
+      disabled={session.is_over or session.theory.pair() == pair}
+      on.click={session.name_pair(pair)}
+    >
       if session.theory.pair() == pair { "This is your pair" } else { "Name these as the pair" }
     </button>
   </div>
