@@ -29,7 +29,7 @@ body {
 }
 
 .page { max-width: 88rem; margin-inline: auto; padding: 0 1.5rem 2rem; background: none }
-.page h1, .page h2, .page h3, .page p { margin: 0 }
+:where(.page) :where(h1, h2, h3, p) { margin: 0 }
 
 .page h2 { font-family: var(--font-heading) }
 

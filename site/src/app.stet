@@ -1,14 +1,18 @@
 // Twelve Tanks of Coral, a game about designing experiments.
+import icons { Icon }
 import widgets/dialog
 import widgets/tabs
 import widgets/tooltips
 import ./art/coral { Gradients }
 import ./screens { Screen }
+import ./views/new_reef { NewReefDialog }
 import ./views/notebook { NotebookScreen }
 import ./views/reef { ReefScreen }
 import ./views/tanks { TanksScreen }
 
 view Page() {
+  var is_starting_over = false
+
   <div class="page dark">
     <Gradients/>
     <header class="masthead" id="masthead">
@@ -22,16 +26,22 @@ view Page() {
       >
         view label(screen) { {screen.label} }
       </tabs.Tabs>
+      <div class="row tools end">
+        <button class="small ghost" aria-label="New reef" on.click={@is_starting_over = true}>
+          <Icon name={icons.rotate_ccw}/><span class="wide-only">"New reef"</span>
+        </button>
+      </div>
     </header>
     <main>
       <tabs.Panel id="screens">
         match screens.current {
           :tanks => <TanksScreen/>
           :notebook => <NotebookScreen/>
-          :reef => <ReefScreen/>
+          :reef => <ReefScreen on.play_again={@is_starting_over = true}/>
         }
       </tabs.Panel>
     </main>
+    if @is_starting_over { <NewReefDialog on.close={@is_starting_over = false}/> }
     <dialog.ConfirmDialog/>
     <tooltips.Tooltips/>
   </div>

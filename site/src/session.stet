@@ -35,7 +35,12 @@ task save_first_reef {
   if @store.found is none { @store.set(@store.value) }
 }
 
-fn random_reef() -> ReefNumber { 1 + Random.below(9999) }
+pub fn random_reef() -> ReefNumber { 1 + Random.below(9999) }
+
+pub fn start_over(number: ReefNumber) {
+  @history.clear()
+  @store.set(Saved { game: Game(World(number)) })
+}
 
 pub fn toggle(tank: Tank, treatment: Treatment) {
   var plan = copy @draft

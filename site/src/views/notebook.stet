@@ -17,12 +17,7 @@ table Section | label: Str {
   logbook     | "Logbook"
 }
 
-var section = Section.singles
-var shows_leftovers = false
-
 live fitted = fit(session.theory, session.trials)
-live readings = if @shows_leftovers { @fitted.leftovers } else { colors(session.trials) }
-live axis = if @shows_leftovers { axis_around_zero(@readings) } else { color_axis }
 
 pub view NotebookScreen() {
   if session.trials.is_empty() {
@@ -45,6 +40,12 @@ pub view NotebookScreen() {
 }
 
 view Findings() {
+  var section = Section.singles
+  var shows_leftovers = false
+
+  live readings = if @shows_leftovers { @fitted.leftovers } else { colors(session.trials) }
+  live axis = if @shows_leftovers { axis_around_zero(@readings) } else { color_axis }
+
   <section class="panel">
     <header>
       <tabs.Tabs
@@ -59,7 +60,7 @@ view Findings() {
       if @section == :logbook {
         <DownloadButton trials={session.trials}/>
       } else {
-        <LeftoverSwitch/>
+        <LeftoverSwitch is_on={edit @shows_leftovers}/>
       }
     </header>
     <tabs.Panel id="sections">
@@ -79,9 +80,9 @@ table caption(section: Section) -> Str {
   :logbook => "Press a heading to sort by it. What do the most colorful tanks have in common?"
 }
 
-view LeftoverSwitch() {
+view LeftoverSwitch(edit is_on: Bool) {
   <label data-tip="Take away the effects that you've named, to see what they were hiding">
-    <input type="checkbox" role="switch" checked={edit @shows_leftovers}/>
+    <input type="checkbox" role="switch" checked={edit @is_on}/>
     "Subtract my theory"
   </label>
 }

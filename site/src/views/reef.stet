@@ -51,7 +51,7 @@ fn last_words(report: Report) -> Text {
   text + " This ends the game, and shows the answers."
 }
 
-pub view ReefScreen() {
+pub view ReefScreen(on.play_again) {
   <div class="reef">
     <div class="scene">
       <Seascape color={@color} percent_restored={@percent}>
@@ -76,7 +76,10 @@ pub view ReefScreen() {
     </div>
     if session.is_over {
       <Answers game={session.game} theory={session.theory}>
-        <button on.click={tanks.show_season(0)}>"See your tanks in the sun"</button>
+        <div class="row tools">
+          <button on.click={tanks.show_season(0)}>"See your tanks in the sun"</button>
+          <button class="primary" on.click={on.play_again()}>"Try another reef"</button>
+        </div>
       </Answers>
     } else {
       <Loading/>

@@ -1,0 +1,65 @@
+import test_tabs { BrowserTab, css, open_tab }
+import ../player { fill, give, mix_in, open_calm_reef, open_notebook, treat_reef }
+
+with test_tabs
+
+fn start_reef(tab: BrowserTab, number: Str) {
+  tab.click("New reef")
+  tab.type("Reef number", number)
+  tab.click("Start")
+}
+
+fn first_season(tab: BrowserTab) -> List<Text> {
+  fill(tab, "One treatment at a time")
+  tab.click("Run season 1")
+  tab.texts(css(".score"))
+}
+
+fn reef_title(tab: BrowserTab) -> List<Text> {
+  tab.click("Reef")
+  tab.texts(css(".scene h2"))
+}
+
+test "a reef's number always gives the same results, so starting over is no reroll" {
+  tab = open_tab("/")
+  start_reef(tab, "314")
+  results = first_season(tab)
+  start_reef(tab, "315")
+  expect first_season(tab) != results
+  start_reef(tab, " 314 ")
+  expect first_season(tab) == results
+}
+
+test "a bad number is refused, and canceling keeps the game" {
+  tab = open_calm_reef()
+  give(tab, "Chill", "A1")
+  start_reef(tab, each("0", "10000", "coral", "1.5"))
+  expect tab.is_visible("Use a whole number from 1 to 9999, or leave it blank.")
+  tab.click("Cancel")
+  expect mix_in(tab, 0) == "Chill"
+}
+
+test "another reef starts with nothing from the last" {
+  tab = open_notebook()
+  tab.type("Verdict on Chill", "Harms")
+  treat_reef(tab, "Chill")
+  tab.click("Try another reef")
+  tab.click("Start")
+  expect tab.is_visible("Run season 1") and tab.count(css(".gear")) == 0
+  tab.click("Reef")
+  expect tab.value("Verdict on Chill") == "" and not tab.is_checked("Load Chill")
+}
+
+test "a reload before the first move keeps the reef" {
+  tab = open_tab("/")
+  title = reef_title(tab)
+  tab.reload()
+  expect reef_title(tab) == title
+}
+
+test "a damaged save gives way to a new game" {
+  tab = open_tab("/")
+  tab.store(:local, "twelve-tanks", `{"game":{"world":7}}`)
+  tab.reload()
+  expect first_season(tab).size == 12
+}
