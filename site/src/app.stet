@@ -4,7 +4,9 @@ import widgets/dialog
 import widgets/tabs
 import widgets/tooltips
 import ./art/coral { Gradients }
+import ./keys
 import ./screens { Screen }
+import ./views/guide { HelpDialog }
 import ./views/new_reef { NewReefDialog }
 import ./views/notebook { NotebookScreen }
 import ./views/reef { ReefScreen }
@@ -12,8 +14,9 @@ import ./views/tanks { TanksScreen }
 
 view Page() {
   var is_starting_over = false
+  var shows_help = false
 
-  <div class="page dark">
+  <div class="page dark" on.keydown={keys.press(event)}>
     <Gradients/>
     <header class="masthead" id="masthead">
       <h1>"Twelve Tanks " <i>"of"</i> " Coral"</h1>
@@ -27,6 +30,9 @@ view Page() {
         view label(screen) { {screen.label} }
       </tabs.Tabs>
       <div class="row tools end">
+        <button class="small ghost" aria-label="How to play" on.click={@shows_help = true}>
+          <Icon name={icons.circle_question_mark}/><span class="wide-only">"How to play"</span>
+        </button>
         <button class="small ghost" aria-label="New reef" on.click={@is_starting_over = true}>
           <Icon name={icons.rotate_ccw}/><span class="wide-only">"New reef"</span>
         </button>
@@ -41,6 +47,9 @@ view Page() {
         }
       </tabs.Panel>
     </main>
+    if @shows_help {
+      <HelpDialog commands={keys.commands} on.close={@shows_help = false}/>
+    }
     if @is_starting_over { <NewReefDialog on.close={@is_starting_over = false}/> }
     <dialog.ConfirmDialog/>
     <tooltips.Tooltips/>

@@ -53,7 +53,7 @@ pub view PairWeb(plan: Plan, earlier: List<Plan>) {
     </svg>
     <figcaption>
       <b>"{@testable.size} of {pairs.size} pairs"</b>
-      " will have been tried together, apart and not at all. The secret pair could be any of them."
+      " can be tested. A pair needs tanks with both, with neither, and with each but not the other."
     </figcaption>
   </figure>
 }

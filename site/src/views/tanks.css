@@ -41,3 +41,4 @@
 
 .spotlight { display: grid; gap: 0.4rem; padding: 0.7rem 0.8rem; border-radius: 8px; background: var(--background) }
 .spotlight b { display: flex; gap: 0.45rem; align-items: center }
+.held { color: var(--tint) }

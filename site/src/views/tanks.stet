@@ -9,6 +9,7 @@ import ../rules/warnings { warnings }
 import ../screens
 import ../session
 import ./fill { FillTools }
+import ./guide { Briefing }
 import ./marks { Mark }
 import ./planner { PairWeb, Warnings }
 import ./rack { Rack }
@@ -16,7 +17,7 @@ import ./strips { Plot, color_axis, describe }
 import ./wording { headline }
 
 // The treatment that a press on a tank adds or removes, and whose tanks are outlined.
-var held = Treatment.shade
+pub var held = Treatment.shade
 var order = Order.shelf
 
 // Until the player picks a season, the latest is shown.
@@ -26,7 +27,9 @@ live latest: Season = session.game.next_season() else session.game.plans.size - 
 live season: Season = min(@picked else @latest, @latest)
 live results = session.trials.filter(trial => trial.season == @season)
 live plan = session.game.plans.get(@season) else session.draft
-live is_planning = @results.is_empty()
+pub live is_planning = @results.is_empty()
+
+pub fn hold(treatment: Treatment) { @held = treatment }
 
 pub fn show_season(season: Season) {
   (@picked, @order) = (season, :shelf)
@@ -50,6 +53,7 @@ action run_season(season: Season, plan: Plan) {
 }
 
 pub view TanksScreen() {
+  <Briefing season={@season}/>
   <div class="bench">
     <Tray/>
     <section class="tanks" id="rack" aria-label="Tanks">
@@ -79,8 +83,10 @@ view Tray() {
       <button
         class="plain {treatment.name}"
         aria-label={treatment.label}
+        data-tip={treatment.detail}
+        data-tip-keys="{Int(treatment) + 1}"
         aria-pressed={treatment == @held}
-        on.click={@held = treatment}
+        on.click={hold(treatment)}
       >
         <Mark treatment={treatment}/>
         <b>{treatment.label}</b>
@@ -117,6 +123,11 @@ view OrderPicker() {
 
 view Planner() {
   <h2>"Plan season {@season + 1} of {season_count}"</h2>
+  <p>
+    "Press the tanks that should get "
+    <b class="held {@held.name}">{@held.label}</b>
+    ", and then pick another treatment."
+  </p>
   <PairWeb plan={@plan} earlier={session.game.plans}/>
   <Warnings plan={@plan} earlier={session.game.plans}/>
   <button class="primary" on.click={run_season(@season, @plan)}>
@@ -138,5 +149,7 @@ view Outcome() {
   <button class="primary" on.click={screens.show(:notebook)}>"Study the results"</button>
   if session.game.next_season() is some(next) {
     <button on.click={show_season(next)}>"Plan season {next + 1}"</button>
+  } else {
+    <button on.click={screens.show(:reef)}>"Go to the reef"</button>
   }
 }

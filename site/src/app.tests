@@ -1,0 +1,39 @@
+import test_tabs { css, open_tab }
+import ./player { open_calm_reef, open_notebook }
+
+with test_tabs
+
+test "the first screen sets the task, and the help can be opened and closed" {
+  tab = open_tab("/")
+  expect tab.is_visible("The lantern coral has gone pale. What will bring it back?")
+  tab.click("How to play")
+  expect tab.is_visible("Why not change one thing at a time?")
+  tab.click("Back to the game")
+  expect not tab.is_visible("Why not change one thing at a time?")
+}
+
+test "keys pick a treatment, scatter it and undo" {
+  tab = open_calm_reef()
+  tab.press("3")
+  tab.press("s")
+  expect tab.count(css(".gear.snails")) == 6 and tab.count(css(".gear")) == 6
+  tab.press("ctrl+z")
+  expect tab.count(css(".gear")) == 0
+}
+
+test "keys don't change a plan that isn't showing, or from inside a menu" {
+  tab = open_notebook()
+  tab.press("s")
+  tab.click("Tanks")
+  tab.click("Season 1")
+  tab.press("s")
+  tab.click("Season 2")
+  tab.click("Fill")
+  tab.press("s")
+  expect tab.count(css(".gear")) == 0
+}
+
+test "a long run of random presses doesn't break the page" {
+  set_time_limit(120s)
+  open_notebook().run_random_steps(100)
+}
