@@ -9,8 +9,10 @@
   --bone: #e9e7df;
   --sun: #ffd977;
   --good: #6fe3b4;
+}
 
-  /* The page is always under water, so its surfaces are deep blue whatever the device prefers. */
+/* The page is always under water, so its surfaces are deep blue whatever the device prefers. */
+:root:has(.dark) {
   --background: #061722;
   --card: #0c2433;
   --popover: #102c3e;
@@ -33,12 +35,14 @@ body {
 
 .page h2 { font-family: var(--font-heading) }
 
-.masthead { display: flex; flex-wrap: wrap; gap: 0.5rem 2rem; align-items: center; padding-block: 1rem }
+.masthead { display: flex; flex-wrap: wrap; gap: 0.25rem min(2rem, 3vw); align-items: center; padding-block: 1rem }
+.masthead [role="tab"] { padding-inline: 1px; font-size: 1rem }
 .masthead h1 { font-size: 1.55rem; font-weight: 600 }
 .masthead h1 i { color: var(--primary-text); font-weight: 400 }
 
 .panel {
   display: grid;
+  grid-template-columns: minmax(0, 1fr);
   gap: 0.8rem;
   align-content: start;
   padding: 1rem 1.1rem 1.1rem;
@@ -83,6 +87,18 @@ body {
 .mark svg { width: 1em; height: 1em }
 .mix { display: inline-flex; gap: 0.3em; vertical-align: middle }
 .mix .blank { width: 1em; height: 1em; background: radial-gradient(#ffffff2e 0.1em, transparent 0.14em) }
+
+@media (width < 75rem) {
+  .cards { grid-template-columns: repeat(4, minmax(0, 1fr)) }
+}
+
+@media (width < 42rem) {
+  .page { padding-inline: 0.75rem }
+  .masthead h1 { font-size: 1.35rem }
+  .masthead [role="tablist"] { order: 1; width: 100% }
+  .panel { padding-inline: 0.75rem }
+  .cards { grid-template-columns: repeat(2, minmax(0, 1fr)) }
+}
 
 @media (prefers-reduced-motion: reduce) {
   *, ::before, ::after { animation: none !important; transition: none !important }

@@ -1,5 +1,5 @@
 import test_tabs { css, open_tab }
-import ./player { open_calm_reef, open_notebook }
+import ./player { open_calm_reef, open_notebook, treat_reef }
 
 with test_tabs
 
@@ -36,4 +36,17 @@ test "keys don't change a plan that isn't showing, or from inside a menu" {
 test "a long run of random presses doesn't break the page" {
   set_time_limit(120s)
   open_notebook().run_random_steps(100)
+}
+
+test "every screen fits a phone" {
+  set_time_limit(120s)
+  tab = open_notebook()
+  tab.resize(360, 740)
+  for place in ["One by one", "In pairs", "Logbook", "Tanks", "Season 1", "Reef"] {
+    tab.click(place)
+    expect not tab.overflows_horizontally(css("html"))
+  }
+
+  treat_reef(tab, "Chill")
+  expect not tab.overflows_horizontally(css("html"))
 }

@@ -30,7 +30,8 @@ pub view Gradients() {
       <stop offset="1" stop-color="#0a3550"/>
     </linearGradient>
     <linearGradient id="beam" x2="0" y2="1">
-      <stop offset="0" stop-color="#fff3b8" stop-opacity="0.42"/>
+      <stop offset="0" stop-color="#fff3b8" stop-opacity="0"/>
+      <stop offset="0.15" stop-color="#fff3b8" stop-opacity="0.42"/>
       <stop offset="1" stop-color="#fff3b8" stop-opacity="0"/>
     </linearGradient>
   </svg>

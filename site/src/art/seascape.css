@@ -1,6 +1,6 @@
 .seascape { display: block; width: 100%; height: auto; min-height: 17rem; aspect-ratio: 1200 / 420 }
 .sky { fill: #123a55 }
-.rays { opacity: 0.35; filter: blur(7px) }
+.rays { opacity: 0.35 }
 
 .boat { animation: bob 3s ease-in-out infinite alternate }
 .hull { fill: #f2e9d8 }

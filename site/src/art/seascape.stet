@@ -51,7 +51,7 @@ fn school(size: Int) -> List<Fish> {
   var rng = random.new(3)
   List.filled_by(size, id => Fish {
     id,
-    y: 95.0 + 170.0 * rng.float(),
+    y: 185.0 + 110.0 * rng.float(),
     scale: 0.6 + 0.7 * rng.float(),
     seconds: 26.0 + 22.0 * rng.float(),
     head_start: rng.float(),
@@ -82,7 +82,7 @@ pub view Seascape(color: Int?, percent_restored: Int, children: view()) {
     <path
       class="rays"
       fill="url(#beam)"
-      d="M520 72h60L430 400H290ZM690 72h34L660 400H580ZM830 72h70L900 400H770ZM1110 72h40l40 338h-90Z"
+      d="M520 66h60L430 400H290ZM690 66h34L660 400H580ZM830 66h70L900 400H770ZM1110 66h40l40 338h-90Z"
     />
     for at, bank in banks key at {
       <g class="bank depth-{at}">

@@ -1,5 +1,12 @@
+.logbook :global(:is(th, td)) { padding-inline: min(0.9rem, 1.2vw) }
 .given { display: flex; gap: 1rem; align-items: center }
-.given .wide-only { color: var(--muted-foreground) }
+.names { color: var(--muted-foreground) }
+
+/* A phone has room only for the marks, but a screen reader still needs the names. */
+@media (width < 42rem) {
+  .names { font-size: 0 }
+  .given { gap: 0; font-size: 0.8rem }
+}
 
 .swatch {
   display: inline-block;

@@ -5,7 +5,7 @@ import icons { Icon }
 import extra/data_table
 import ../art/coral { vividness }
 import ../rules/game { Trial }
-import ../rules/lab { Mix, Treatment, shelf_of, tank_label }
+import ../rules/lab { Mix, Treatment, season_count, shelf_of, tank_count, tank_label }
 import ./marks { MixMarks, describe_mix }
 
 data Row { season: Int, tank: Text, treatments: Text, color: Int, mix: List<Treatment> }
@@ -22,25 +22,35 @@ fn row_for(trial: Trial) -> Row {
 }
 
 pub view Logbook(trials: List<Trial>) {
+  // One page holds every result.
+  var query = data_table.Query { page_size: season_count * tank_count }
+
   live columns = [
     data_table.column("season", "Season"),
     data_table.column("tank", "Tank"),
-    data_table.column("treatments", "Treatments"),
     data_table.column("color", "Color"),
+    data_table.column("treatments", "Treatments"),
   ]
 
   live table = data_table.table(
     trials.map(row_for),
     row => "{row.season} {row.tank}",
     @columns,
-    is_paged: false,
+    @query,
+    on.query: @query = value,
   )
 
-  <data_table.Table table={@table} label="Results" cards={false} style.max-height="30rem">
+  <data_table.Table
+    table={@table}
+    class="logbook"
+    label="Results"
+    cards={false}
+    style.max-height="30rem"
+  >
     view cell(row, field) {
       match field {
         "treatments" => <span class="given">
-          <MixMarks mix={Mix.of(row.mix)}/><span class="wide-only">{row.treatments}</span>
+          <MixMarks mix={Mix.of(row.mix)}/><span class="names">{row.treatments}</span>
         </span>
         "color" => <span class="swatch" style.--life={vividness(F64(row.color))}>{row.color}</span>
         else => "{@table.cell_text(row, field)}"

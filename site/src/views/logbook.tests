@@ -7,10 +7,10 @@ test "the logbook lists each result, and sorting keeps it with its tank" {
   tab = open_notebook()
   tab.click("Logbook")
   expect tab.texts(css(".swatch")).join(" ") == "47 25 25 25 51 51 51 51 13 35 25 25"
-  expect tab.texts(css("tbody tr"))[0] == "1 A1 Shade, Snails 47"
+  expect tab.texts(css("tbody tr"))[0] == "1 A1 47 Shade, Snails"
   tab.click("Color")
   expect tab.texts(css(".swatch")).join(" ") == "13 25 25 25 25 25 35 47 51 51 51 51"
-  expect tab.texts(css("tbody tr"))[0] == "1 C1 Plankton 13"
+  expect tab.texts(css("tbody tr"))[0] == "1 C1 13 Plankton"
 }
 
 test "the download has a row for each result" {

@@ -8,5 +8,5 @@
 .crate rect { fill: var(--tint) }
 
 .loaded { border-color: var(--tint); background: color-mix(in oklab, var(--tint) 14%, var(--background)) }
-.cards :global(select) { padding-inline: 0.4rem 1.4rem; background-position: right 0.3rem center; font-size: 0.8rem }
+.cards :global(select) { padding-inline: 0.35rem 1.55rem; font-size: 0.78rem }
 label { font-size: 0.875rem }

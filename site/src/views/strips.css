@@ -33,3 +33,12 @@
 .lacking { color: #6d8a99 }
 .plot circle { fill: currentColor; opacity: 0.7; transition: cx 0.4s }
 .mean { stroke: color-mix(in oklab, currentColor, white 45%); stroke-width: 2.5; stroke-linecap: round }
+
+/* On a phone, each plot gets a line to itself. */
+@media (width < 42rem) {
+  .strip { grid-template-columns: minmax(0, 1fr) auto 9.3rem; gap: 0.2rem 0.5rem; padding-block: 0.45rem }
+  .strip .plot { grid-area: 2 / 1 / 3 / -1; width: auto; min-width: calc(100% - 1rem); margin-inline: 0.5rem }
+  .name { gap: 0.3rem; font-size: 0.85rem }
+  .verdict { grid-area: 1 / 3 }
+  .tangle { grid-area: 3 / 1 / 4 / -1 }
+}

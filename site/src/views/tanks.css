@@ -42,3 +42,27 @@
 .spotlight { display: grid; gap: 0.4rem; padding: 0.7rem 0.8rem; border-radius: 8px; background: var(--background) }
 .spotlight b { display: flex; gap: 0.45rem; align-items: center }
 .held { color: var(--tint) }
+
+/* On a narrower screen the tray becomes a row, which stays in reach while the rack scrolls. */
+@media (width < 70rem) {
+  .bench { grid-template-columns: minmax(0, 1fr) 18rem }
+
+  .tray {
+    position: sticky;
+    top: 0;
+    z-index: 1;
+    grid-column: 1 / -1;
+    grid-template-columns: repeat(7, minmax(0, 1fr));
+    gap: min(0.5rem, 0.8vw);
+  }
+
+  .tray button { grid-template-columns: minmax(0, 1fr); justify-items: center; padding: 0.45rem 0 }
+  .tray :global(.mark) { grid-row: auto }
+}
+
+@media (width < 50rem) {
+  .bench { grid-template-columns: minmax(0, 1fr) }
+  .tray b { font-size: min(0.8rem, 2.5vw); font-weight: 500 }
+  .tray small span { display: none }
+  .tanks { scroll-margin-top: 5.5rem }
+}

@@ -36,3 +36,8 @@
 .corner svg { width: 5.5rem; height: auto; overflow: visible }
 .corner b { font-size: 1.3rem; line-height: 1.1 }
 .corner small:last-child { color: var(--muted-foreground) }
+
+@media (width < 42rem) {
+  .teamwork { grid-template-columns: minmax(0, 1fr) }
+  .label small { font-size: 0.6rem }
+}
