@@ -94,3 +94,13 @@ fn dot(a: [F64], b: [F64]) -> F64 {
   for at, value in a { total += value * b[at] }
   total
 }
+
+// The colors with every named cause but the pair evened out, for judging pairs by. Taking the pair
+// out too would erase the very bonus that speaks for it.
+pub fn evened_out(theory: Theory, trials: [Trial]) -> List<Reading> {
+  var unpaired = copy theory
+  for treatment in theory.named(:partner) { unpaired.name(treatment, none) }
+  average = F64(trials.sum(trial => trial.color)) / F64(trials.size)
+  fit(unpaired, trials).leftovers
+    .map(leftover => Reading { ..leftover, value: average + leftover.value })
+}

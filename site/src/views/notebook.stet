@@ -1,7 +1,7 @@
 // The screen where the results of every season are pooled, and a theory is built on them.
 import widgets/tabs
 import ../rules/evidence { colors }
-import ../rules/fit { fit }
+import ../rules/fit { evened_out, fit }
 import ../screens
 import ../session
 import ./logbook { DownloadButton, Logbook }
@@ -66,7 +66,11 @@ view Findings() {
     <tabs.Panel id="sections">
       match @section {
         :singles => <Strips readings={@readings} axis={@axis}/>
-        :pairs => <Teamwork readings={@readings} are_colors={not @shows_leftovers}/>
+        :pairs => <Teamwork
+          readings={
+            if @shows_leftovers { evened_out(session.theory, session.trials) } else { @readings }
+          }
+        />
         :logbook => <Logbook trials={session.trials}/>
       }
     </tabs.Panel>
@@ -75,8 +79,8 @@ view Findings() {
 }
 
 table caption(section: Section) -> Str {
-  :singles => "Each dot is one tank in one season, and each bar is an average. A difference that's smaller than its ± could easily be chance."
-  :pairs   => "Each tile shows how much more two treatments give together than their separate effects add up to. Other effects can fake a bonus, so name the clear ones first, and then subtract your theory."
+  :singles => "Each dot is one tank in one season, and each bar is an average. A difference that's smaller than its ± could easily be chance. Beware: each half of the pair can look like a helper here."
+  :pairs   => "Each tile shows how much more two treatments give together than their separate effects add up to. Other effects can fake a bonus, so name the clear ones first, and then subtract your theory. Here that leaves your pair in."
   :logbook => "Press a heading to sort by it. What do the most colorful tanks have in common?"
 }
 

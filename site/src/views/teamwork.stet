@@ -9,8 +9,7 @@ import ./wording { signed, whole }
 // A bonus of this size gets the brightest tile.
 const full_bonus = 26.0
 
-// `are_colors` is false when the readings are a theory's leftovers.
-pub view Teamwork(readings: List<Reading>, are_colors: Bool) {
+pub view Teamwork(readings: List<Reading>) {
   var picked: Pair? = none
 
   live leader = pairs.max_by(pair => rank(square(readings, pair))) else pairs[0]
@@ -32,7 +31,7 @@ pub view Teamwork(readings: List<Reading>, are_colors: Bool) {
         />
       }
     </div>
-    <Closeup pair={@shown} square={square(readings, @shown)} are_colors={are_colors}/>
+    <Closeup pair={@shown} square={square(readings, @shown)}/>
   </div>
 }
 
@@ -54,14 +53,14 @@ view Tile(pair: Pair, bonus: F64?, ...button) {
   </button>
 }
 
-view Closeup(pair: Pair, square: Square, are_colors: Bool) {
+view Closeup(pair: Pair, square: Square) {
   <div class="closeup">
     <h3>{pair.label()}</h3>
     <div class="corners">
-      <Corner label="Neither" readings={square.neither} are_colors={are_colors}/>
-      <Corner label="{pair.first.label} only" readings={square.first} are_colors={are_colors}/>
-      <Corner label="{pair.second.label} only" readings={square.second} are_colors={are_colors}/>
-      <Corner label="Both" readings={square.both} are_colors={are_colors}/>
+      <Corner label="Neither" readings={square.neither}/>
+      <Corner label="{pair.first.label} only" readings={square.first}/>
+      <Corner label="{pair.second.label} only" readings={square.second}/>
+      <Corner label="Both" readings={square.both}/>
     </div>
     <p class="hint">{explain(square)}</p>
     <button
@@ -73,12 +72,12 @@ view Closeup(pair: Pair, square: Square, are_colors: Bool) {
   </div>
 }
 
-view Corner(label: Str, readings: List<Reading>, are_colors: Bool) {
+view Corner(label: Str, readings: List<Reading>) {
   live average = mean(readings)
 
   <div class="corner" class.untested={@average is none}>
     <small>{label}</small>
-    if are_colors and @average is not none {
+    if @average is not none {
       <svg viewBox="-60 -88 120 94" aria-hidden="true"><Coral seed={2} color={@average}/></svg>
     }
     <b>{@average.map(whole) else "?"}</b>

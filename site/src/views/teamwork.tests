@@ -1,6 +1,6 @@
 import test_tabs { css }
-import ../player { open_game, open_notebook }
-import ../rules/examples { calm_world, game_of, three_plans }
+import ../player { name_all, open_game, open_notebook }
+import ../rules/examples { calm_world, game_of, plan_of }
 
 with test_tabs
 
@@ -36,11 +36,19 @@ test "naming a pair replaces the one before" {
     == ["partner", "partner", ""]
 }
 
-test "the named pair stays in view, though subtracting it takes away its lead" {
-  tab = open_game(game_of(calm_world(), three_plans()))
+test "subtracting the theory evens out Current, and leaves the named pair's bonus" {
+  // Current is in one tank with both of the pair, and in one with neither.
+  plan = plan_of(["xx.. xx.. xx..", "x..x .... ....", "x.x. x.x. x.x."])
+  tab = open_game(game_of(calm_world(), [plan]))
   tab.click("Notebook")
+  name_all(tab)
   tab.click("In pairs")
+
+  // Current's 16 is shared among three tanks at each end, which adds 32/3 to the true 22.
+  expect tab.is_visible("Shade + Snails: +33")
+
+  // With the pair left out, the fit gives Current 16 + 22/3, and two thirds of that come off.
   tab.click("Subtract my theory")
-  tab.click("Name these as the pair")
   expect tab.texts(css(".closeup h3")) == ["Shade + Snails"]
+  expect tab.is_visible("Shade + Snails: +17")
 }
