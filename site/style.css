@@ -30,7 +30,7 @@ body {
   background: radial-gradient(90rem 34rem at 50% -8rem, #0f4258, transparent) no-repeat var(--background);
 }
 
-.page { max-width: 88rem; margin-inline: auto; padding: 0 1.5rem 2rem; background: none }
+.page { max-width: clamp(80rem, 160vh, 96rem); margin-inline: auto; padding: 0 1.5rem 2rem; background: none }
 :where(.page) :where(h1, h2, h3, p) { margin: 0 }
 
 .page h2 { font-family: var(--font-heading) }

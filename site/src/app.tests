@@ -50,3 +50,14 @@ test "every screen fits a phone" {
   treat_reef(tab, "Chill")
   expect not tab.overflows_horizontally(css("html"))
 }
+
+test "the briefing follows the game" {
+  tab = open_notebook()
+  tab.click("Tanks")
+  expect tab.has_text(css(".briefing h2"), "Some of what you saw was luck")
+  tab.click("Season 1")
+  expect tab.has_text(css(".briefing h2"), "The color is coming back")
+  treat_reef(tab, "Chill")
+  tab.click("Tanks")
+  expect tab.has_text(css(".briefing h2"), "where the sun fell")
+}

@@ -10,8 +10,6 @@ pub fn Plan.tanks_with(self, treatment: Treatment) -> Int {
   @mixes.count(mix => mix.has(treatment))
 }
 
-pub fn Plan.is_empty(self) -> Bool { @mixes.all(mix => mix.size() == 0) }
-
 pub fn Plan.toggle(edit self, tank: Tank, treatment: Treatment) {
   @mixes[tank].set(treatment, not @mixes[tank].has(treatment))
 }

@@ -3,23 +3,32 @@ import widgets/dialog
 import widgets/shortcuts
 import ../rules/game { recipe_limit }
 import ../rules/lab { Season }
+import ../rules/world { untreated_color }
 
-table title(season: Season) -> Str {
-  0    => "The lantern coral has gone pale. What will bring it back?"
-  1    => "Some of what you saw was luck, and some was sunshine."
-  else => "This is your last season. Settle the close calls."
+pub type Stage = planning(Season) | results | hindsight
+
+const cast = "Of these seven treatments, two help alone, two help only together, one harms and two do nothing. One shelf gets extra sun."
+
+table title(stage: Stage) -> Str {
+  :planning(0) => "The lantern coral has gone pale. What will bring it back?"
+  :planning(1) => "Some of what you saw was luck, and some was sunshine."
+  :planning(_) => "This is your last season. Settle the close calls."
+  :results     => "The color is coming back, but unevenly. Why?"
+  :hindsight   => "Now you can see where the sun fell."
 }
 
-table advice(season: Season) -> Str {
-  0    => "Of these seven treatments, two help alone, two help only together, one harms and two do nothing. One shelf gets extra sun. You have twelve tanks and three seasons to tell which is which."
-  1    => "A tank with several treatments tells you something about each of them. Give every treatment new company, and spread it over all three shelves."
-  else => "Is it a pair, or two that help alone? Try your suspects together, apart and not at all. After this, you'll take one recipe to the reef."
+table advice(stage: Stage) -> Text {
+  :planning(0) => "{cast} You have twelve tanks and three seasons to tell which is which."
+  :planning(1) => "A tank with several treatments tells you something about each of them. Give every treatment new company, and spread it over all three shelves."
+  :planning(_) => "Is it a pair, or two that help alone? Try your suspects together, apart and not at all. After this, you'll take one recipe to the reef."
+  :results     => "{cast} No two corals grow quite alike, so don't trust a single tank."
+  :hindsight   => "Look back over your seasons, and see which tanks had help that you didn't give them."
 }
 
-pub view Briefing(season: Season) {
+pub view Briefing(stage: Stage) {
   <hgroup class="briefing">
-    <h2>{title(season)}</h2>
-    <p>{advice(season)}</p>
+    <h2>{title(stage)}</h2>
+    <p>{advice(stage)}</p>
   </hgroup>
 }
 
@@ -33,7 +42,7 @@ pub view HelpDialog<T: Copy + Equal + Owned>(commands: List<shortcuts.Command<T>
       </li>
       <li>
         <b>"Run it."</b>
-        " Each tank gives one color score. That's the sum of its treatments' effects, its shelf's sun and a little luck. The effects and the sunny shelf stay the same all game."
+        " Each tank gives one color score. It starts from {untreated_color}, and is moved by the treatments, the shelf's sun and a little luck. The effects and the sunny shelf stay the same all game."
       </li>
       <li>
         <b>"Study the notebook."</b>

@@ -53,7 +53,12 @@ pub view PairWeb(plan: Plan, earlier: List<Plan>) {
     </svg>
     <figcaption>
       <b>"{@testable.size} of {pairs.size} pairs"</b>
-      " can be tested. A pair needs tanks with both, with neither, and with each but not the other."
+      if earlier.is_empty() {
+        " can be tested."
+      } else {
+        " can be tested, counting earlier seasons."
+      }
+      " A pair needs tanks with both, with neither, and with each but not the other."
     </figcaption>
   </figure>
 }

@@ -9,7 +9,7 @@ import ../rules/warnings { warnings }
 import ../screens
 import ../session
 import ./fill { FillTools }
-import ./guide { Briefing }
+import ./guide { Briefing, Stage }
 import ./marks { Mark }
 import ./planner { PairWeb, Warnings }
 import ./rack { Rack }
@@ -29,6 +29,14 @@ live results = session.trials.filter(trial => trial.season == @season)
 live plan = session.game.plans.get(@season) else session.draft
 pub live is_planning = @results.is_empty()
 
+live stage: Stage = if @is_planning {
+  :planning(@season)
+} else if session.is_over {
+  :hindsight
+} else {
+  :results
+}
+
 pub fn hold(treatment: Treatment) { @held = treatment }
 
 pub fn show_season(season: Season) {
@@ -39,9 +47,10 @@ pub fn show_season(season: Season) {
 action run_season(season: Season, plan: Plan) {
   skip if running
 
-  if warnings(plan).first() is some(warning) {
-    title = "Run season {season + 1} despite the warning?"
-    detail = "{headline(warning)} A season can't be run again."
+  headlines = warnings(plan).map(headline)
+  if not headlines.is_empty() {
+    title = "Run season {season + 1} despite {headlines.size.with_noun("warning", "warnings")}?"
+    detail = "{headlines.join(" ")} A season can't be run again."
     if not await dialog.confirm(title, detail, accept: "Run it anyway", decline: "Keep planning") {
       return
     }
@@ -53,7 +62,7 @@ action run_season(season: Season, plan: Plan) {
 }
 
 pub view TanksScreen() {
-  <Briefing season={@season}/>
+  <Briefing stage={@stage}/>
   <div class="bench">
     <Tray/>
     <section class="tanks" id="rack" aria-label="Tanks">

@@ -84,7 +84,10 @@ test "results outlast a reload and later seasons, though a repeat has its own lu
 
 test "a plan with a warning is run only if the player insists" {
   tab = open_calm_reef()
+  give(tab, "Shade", "A1 A2 A3 A4")
   tab.click("Run season 1")
+  expect tab.is_visible("Run season 1 despite 2 warnings?")
+  expect tab.has_text(css("dialog"), "Shade and the top shelf have identical assignments. Current,")
   tab.click("Keep planning")
   expect scores(tab) == []
   tab.click("Run season 1")
