@@ -139,3 +139,11 @@ pub proof fn roles_are_honest(world: World, without: Mix, added: Mix, treatment:
     :inert => change == 0
   }
 }
+
+// A mix adds just the same in every tank, in every season and on the reef.
+pub proof fn effects_are_fixed(world: World, season: Season, tank: Tank, mix: Mix) {
+  spec gain = world.effect(mix)
+
+  claim world.tank_color(season, tank, mix) - world.tank_color(season, tank, Mix {}) == gain
+  claim world.reef_color(mix) - world.reef_color(Mix {}) == gain
+}

@@ -1,5 +1,6 @@
 import test_tabs { css }
-import ../player { open_notebook }
+import ../player { open_game, open_notebook }
+import ../rules/examples { calm_world, game_of, three_plans }
 
 with test_tabs
 
@@ -23,4 +24,12 @@ test "the download has a row for each result" {
     == "season,tank,shelf,shade,current,snails,plankton,minerals,chill,moonlight,color"
   expect lines[1] == "1,A1,top,1,0,1,0,0,0,0,47"
   expect lines[10] == "1,C2,bottom,0,0,0,0,0,1,0,35"
+}
+
+test "all three seasons are listed at once" {
+  tab = open_game(game_of(calm_world(), three_plans()))
+  tab.click("Notebook")
+  tab.click("Logbook")
+  rows = tab.texts(css("tbody tr"))
+  expect rows.size == 36 and rows[25] == "3 A2 41 Current"
 }
