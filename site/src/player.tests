@@ -55,3 +55,10 @@ pub fn treat_reef(tab: BrowserTab, recipe: Str) {
   tab.click("Treat the reef")
   tab.click("Yes, treat it")
 }
+
+// The number that an element's style gives to a CSS variable, such as "--life".
+pub fn style_number(tab: BrowserTab, selector: Str, variable: Str) -> F64? {
+  style = try tab.attribute(css(selector), "style")
+  rest = try style.cut_text("{variable}:").1
+  rest.cut(';').0.trim().to_float()
+}

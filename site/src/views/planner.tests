@@ -1,5 +1,5 @@
 import test_tabs { BrowserTab, css, open_tab }
-import ../player { fill, give, mix_in, open_calm_reef }
+import ../player { fill, give, mix_in, open_calm_reef, open_notebook }
 
 with test_tabs
 
@@ -64,4 +64,14 @@ test "undo can't erase another tab's work" {
   give(first, "Chill", "A1")
   give(open_tab("/"), "Shade", "A2")
   expect mix_in(first, 1) == "Shade" and first.is_disabled("Undo")
+}
+
+test "the web counts the pairs that earlier seasons tried" {
+  tab = open_notebook()
+  tab.click("Tanks")
+  expect tab.texts(css(".web b")) == ["1 of 21 pairs"]
+  give(tab, "Plankton", "A1")
+  give(tab, "Chill", "A1")
+  expect tab.texts(css(".web b")) == ["2 of 21 pairs"]
+  expect tab.count(css(".web line.earlier")) == 1
 }

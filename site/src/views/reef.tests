@@ -1,5 +1,5 @@
 import test_tabs { css }
-import ../player { open_calm_reef, open_notebook, treat_reef }
+import ../player { open_calm_reef, open_notebook, style_number, treat_reef }
 
 with test_tabs
 
@@ -55,4 +55,16 @@ test "once the reef is treated, no season or verdict can be added" {
   expect tab.is_disabled("Season 2") and tab.is_visible("Season 1 is in")
   tab.click("Notebook")
   expect tab.is_disabled("Verdict on Shade") and tab.is_disabled("Sunny shelf")
+}
+
+test "the reef's corals are white until they're treated, and then take its color" {
+  coral = ".depth-2 .coral:first-child"
+  tab = open_notebook()
+  tab.click("Reef")
+  expect style_number(tab, coral, "--life") == 0.0
+  treat_reef(tab, "Shade Current Chill")
+
+  // A colony is within 4 of the reef's 51.
+  life = style_number(tab, coral, "--life") else panic("the coral has no color")
+  expect 47.0 <= 14.0 + 64.0 * life <= 55.0
 }

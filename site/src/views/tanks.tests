@@ -1,5 +1,5 @@
 import test_tabs { BrowserTab, becomes_true, css, open_tab }
-import ../player { fill, give, mix_in, open_calm_reef, open_game }
+import ../player { fill, give, mix_in, open_calm_reef, open_game, style_number }
 import ../rules/game { Game }
 import ../rules/world { World }
 
@@ -47,7 +47,7 @@ test "a season gives each tank its color, and then its plan can't be changed" {
   expect tab.count(css(".tank button")) == 0
 
   // A score of 41 is 27 of the 64 steps from white to vivid.
-  expect tab.attribute(css("#tank-1 .coral"), "style")?.contains("0.421875") == true
+  expect style_number(tab, "#tank-1 .coral", "--life") == 27.0 / 64.0
 }
 
 test "rearranging moves the tanks, and they keep their results" {

@@ -1,5 +1,5 @@
 import test_tabs { css }
-import ../player { name_all, open_game, open_notebook }
+import ../player { name_all, open_game, open_notebook, style_number }
 import ../rules/examples { calm_world, game_of, plan_of }
 
 with test_tabs
@@ -51,4 +51,12 @@ test "subtracting the theory evens out Current, and leaves the named pair's bonu
   tab.click("Subtract my theory")
   expect tab.texts(css(".closeup h3")) == ["Shade + Snails"]
   expect tab.is_visible("Shade + Snails: +17")
+}
+
+test "a tile lies under one treatment and beside the other, and corals match their averages" {
+  tab = open_notebook()
+  tab.click("In pairs")
+  expect style_number(tab, ".tile:not(.untested)", "--column") == 1.0
+  expect style_number(tab, ".tile:not(.untested)", "--row") == 3.0
+  expect style_number(tab, ".corner:last-child .coral", "--life") == (47.0 - 14.0) / 64.0
 }

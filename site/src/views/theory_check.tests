@@ -58,3 +58,15 @@ test "subtracting the true theory leaves no differences, and changes no result" 
   tab.click("Subtract my theory")
   expect tab.texts(css(".difference b")) == before
 }
+
+test "a partial theory's dots show its predictions and its leftovers" {
+  tab = open_notebook()
+  tab.type("Verdict on Current", "Helps alone")
+
+  // The tanks without Current average 27.5. A1 is one of them.
+  expect tab.attribute(css(".predictions circle:first-of-type"), "cx") == "27.5"
+  tab.click("Subtract my theory")
+
+  // The top shelf averages 30.5, so its leftover is 3, on an axis from −20 to 20.
+  expect tab.attribute(css("#strip-top .having .mean"), "x1") == "57.5%"
+}
