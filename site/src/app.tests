@@ -1,5 +1,5 @@
 import test_tabs { css, open_tab }
-import ./player { open_calm_reef, open_notebook, treat_reef }
+import ./player { fill, open_calm_reef, open_notebook, treat_reef }
 
 with test_tabs
 
@@ -60,4 +60,14 @@ test "the briefing follows the game" {
   treat_reef(tab, "Chill")
   tab.click("Tanks")
   expect tab.has_text(css(".briefing h2"), "where the sun fell")
+}
+
+test "the game can be played in a browser that won't save it" {
+  tab = open_calm_reef()
+  tab.set_storage_full(true)
+  fill(tab, "One treatment at a time")
+  tab.click("Run season 1")
+  tab.click("Plan season 2")
+  tab.click("Season 1")
+  expect tab.texts(css(".score")).join(" ") == "25 41 25 13 35 45 35 35 25 25 25 25"
 }
