@@ -16,6 +16,12 @@ pub fn open_game(game: Game) -> BrowserTab {
 
 pub fn open_calm_reef() -> BrowserTab { open_game(Game(calm_world())) }
 
+pub fn start_reef(tab: BrowserTab, number: Str) {
+  tab.click("New reef")
+  tab.type("Reef number", number)
+  tab.click("Start")
+}
+
 pub fn give(tab: BrowserTab, treatment: Str, tanks: Str) {
   tab.click(treatment)
   for tank in tanks.words() { tab.click("Tank {tank}") }

@@ -1,13 +1,7 @@
 import test_tabs { BrowserTab, css, open_tab }
-import ../player { fill, give, mix_in, open_calm_reef, open_notebook, treat_reef }
+import ../player { fill, give, mix_in, open_calm_reef, open_notebook, start_reef, treat_reef }
 
 with test_tabs
-
-fn start_reef(tab: BrowserTab, number: Str) {
-  tab.click("New reef")
-  tab.type("Reef number", number)
-  tab.click("Start")
-}
 
 fn first_season(tab: BrowserTab) -> List<Text> {
   fill(tab, "One treatment at a time")
@@ -28,6 +22,31 @@ test "a reef's number always gives the same results, so starting over is no rero
   expect first_season(tab) != results
   start_reef(tab, " 314 ")
   expect first_season(tab) == results
+}
+
+// These are worked out by hand from reef 314's answers in rules/world.tests. Before its luck, each
+// season would give 46 35 35 50 12, and 25 in the other tanks.
+test "a class that enters 314 gets the results that their teacher prepared" {
+  tab = open_tab("/")
+  start_reef(tab, "314")
+  for season, scores in [
+    "43 38 40 44 16 26 22 23 26 16 26 20",
+    "44 37 37 61 15 27 28 25 27 30 25 27",
+    "40 39 36 45 8 27 21 29 34 29 25 17",
+  ] {
+    tab.click("Season {season + 1}")
+    fill(tab, "One treatment at a time")
+    tab.click("Run season {season + 1}")
+    expect tab.texts(css(".score")).join(" ") == scores
+  }
+}
+
+test "the first and the last reef can be chosen" {
+  tab = open_calm_reef()
+  number = each("1", "9999")
+  start_reef(tab, "314")
+  start_reef(tab, number)
+  expect reef_title(tab) == ["Reef {number} is waiting"]
 }
 
 test "a bad number is refused, and canceling keeps the game" {
