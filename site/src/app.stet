@@ -5,12 +5,22 @@ import widgets/tabs
 import widgets/tooltips
 import ./art/coral { Gradients }
 import ./keys
+import ./rules/warnings { warnings }
 import ./screens { Screen }
+import ./session
 import ./views/guide { HelpDialog }
 import ./views/new_reef { NewReefDialog }
 import ./views/notebook { NotebookScreen }
 import ./views/reef { ReefScreen }
 import ./views/tanks { TanksScreen }
+
+// In every season, a plan that has a warning is run only if the player insists.
+claim before session.run_season(_, plan) {
+  warnings(plan).is_empty() or dialog.confirm returned true
+}
+
+// The game ends only if the player agrees.
+claim before session.treat_reef(_) { dialog.confirm returned true }
 
 view Page() {
   var is_starting_over = false

@@ -1,15 +1,27 @@
 // The steps that page tests share.
 import json
 import test_tabs { BrowserTab, css, open_blank_tab }
-import ./rules/examples { calm_world, game_of, plan_of }
+import ./rules/examples { calm_world, game_of, plan_of, three_plans }
 import ./rules/game { Game }
-import ./rules/lab { Treatment }
+import ./rules/lab { Season, Treatment }
+import ./rules/plan { Plan }
 
 // Opens the page on a game that was saved earlier.
-pub fn open_game(game: Game) -> BrowserTab {
+pub fn open_game(game: Game) -> BrowserTab { open_save("\{\"game\":{json.encode(game)}}") }
+
+data Planned { game: Game, draft: Plan }
+Planned is json.Json
+
+// Opens the calm reef with the seasons before this one run, and this plan ready in the tanks.
+pub fn open_planned(season: Season, draft: Plan) -> BrowserTab {
+  game = game_of(calm_world(), three_plans()[..season])
+  open_save(json.encode(Planned { game, draft }))
+}
+
+pub fn open_save(text: Str) -> BrowserTab {
   tab = open_blank_tab()
   tab.visit("/")
-  tab.store(:local, "twelve-tanks", "\{\"game\":{json.encode(game)}}")
+  tab.store(:local, "twelve-tanks", text)
   tab.reload()
   tab
 }

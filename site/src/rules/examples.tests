@@ -28,6 +28,21 @@ pub const balanced_rows: [Str; 7] = [
   ".... x.xx .xxx",
 ]
 
+// The tanks that one treatment gets. Random plans seldom have a warning, so tests draw each
+// treatment's tanks from these few, which often coincide.
+pub table Pattern | row: Str {
+  nowhere         | ".... .... ...."
+  everywhere      | "xxxx xxxx xxxx"
+  top             | "xxxx .... ...."
+  middle          | ".... xxxx ...."
+  bottom          | ".... .... xxxx"
+  not_top         | ".... xxxx xxxx"
+  left            | "xx.. xx.. xx.."
+  right           | "..xx ..xx ..xx"
+  left_and_last   | "xx.. xx.. xx.x"
+  left_but_first  | ".x.. xx.. xx.."
+}
+
 // Current adds 16, Chill adds 10, and Plankton takes away 12. Shade and Snails add 22 together,
 // and the middle shelf is sunny. There's no luck, so tests can work their answers out by hand.
 pub fn calm_world() -> World {

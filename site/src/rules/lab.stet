@@ -64,6 +64,9 @@ pub type Factor = treatment(Treatment) | shelf(Shelf)
 pub const factors: List<Factor> = Treatment.all.map(treatment => Factor.treatment(treatment))
   + Shelf.all.map(shelf => Factor.shelf(shelf))
 
+// The planner's claims go through this list, so they leave out no treatment and no shelf.
+claim every factor: Factor { factors.has(factor) }
+
 pub fn Factor.applies(self, tank: Tank, mix: Mix) -> Bool {
   match self {
     :treatment(treatment) => mix.has(treatment)

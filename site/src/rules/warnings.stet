@@ -20,6 +20,21 @@ spec fn is_in_tank(plan: Plan, factor: Factor, tank: Int) -> Bool {
   }
 }
 
+spec fn is_true_of(plan: Plan, warning: Warning) -> Bool {
+  match warning {
+    :identical(group) => group.size > 1
+    :opposite(a, b) => every tank in 0..tank_count {
+      is_in_tank(plan, a, tank) != is_in_tank(plan, b, tank)
+    }
+    :unused(treatment) => every tank in 0..tank_count {
+      not is_in_tank(plan, :treatment(treatment), tank)
+    }
+    :everywhere(treatment) => every tank in 0..tank_count {
+      is_in_tank(plan, :treatment(treatment), tank)
+    }
+  }
+}
+
 pub fn warnings(plan: Plan) -> List<Warning> {
   // Two factors are called identical when they're in just the same tanks, and only then.
   claim every a in factors {
@@ -29,6 +44,9 @@ pub fn warnings(plan: Plan) -> List<Warning> {
           == result.any(warning => warning is :identical(group) and group.has(a) and group.has(b))
     }
   }
+
+  // The other warnings are never false alarms.
+  claim every warning in result { is_true_of(plan, warning) }
 
   var found = List<Warning>()
   for done, factor in factors {
@@ -71,15 +89,20 @@ pub fn are_opposite(plan: Plan, a: Factor, b: Factor) -> Bool {
 
 fn other_warnings(plan: Plan) -> List<Warning> {
   claim result.all(warning => warning is not :identical(_))
+  claim every warning in result { is_true_of(plan, warning) }
 
   var found = List<Warning>()
   for treatment in Treatment.all {
+    invariant every warning in found { is_true_of(plan, warning) }
+
     factor = Factor.treatment(treatment)
     has_twin = twins_of(plan, factor).size > 1
     match plan.tanks_with(treatment) {
       0 => if not has_twin { found.push(:unused(treatment)) }
       12 => if not has_twin { found.push(:everywhere(treatment)) }
       else => for other in factors[Int(treatment) + 1..] {
+        invariant every warning in found { is_true_of(plan, warning) }
+
         if are_opposite(plan, factor, other) { found.push(:opposite(factor, other)) }
       }
     }

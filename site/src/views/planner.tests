@@ -1,5 +1,8 @@
+import random
 import test_tabs { BrowserTab, css, open_tab }
-import ../player { fill, give, mix_in, open_calm_reef, open_notebook }
+import ../player { fill, give, mix_in, open_calm_reef, open_notebook, open_planned }
+import ../rules/examples { Pattern, balanced_rows, plan_of }
+import ../rules/lab { Season }
 
 with test_tabs
 
@@ -34,6 +37,101 @@ test "treatments that are in no tank are identical too" {
   for index, name in ["Shade", "Current", "Snails", "Plankton"] { give(tab, name, "A{index + 1}") }
   expect headlines(tab) == ["Minerals, Chill and Moonlight have identical assignments."]
   expect tab.is_visible("They aren't in any tank, so this season won't test them.")
+}
+
+// The planner shows just these warnings, and Run asks about all of them before it runs anything.
+fn expect_warnings(tab: BrowserTab, season: Season, expected: List<Text>) {
+  expect headlines(tab) == if expected.is_empty() { ["No warnings."] } else { expected }
+  tab.click("Run season {season + 1}")
+  if not expected.is_empty() {
+    count = expected.size.with_noun("warning", "warnings")
+    expect tab.is_visible("Run season {season + 1} despite {count}?")
+    expect tab.is_visible("{expected.join(" ")} A season can't be run again.")
+    tab.click("Keep planning")
+    expect tab.count(css(".score")) == 0
+    tab.click("Run season {season + 1}")
+    tab.click("Run it anyway")
+  }
+
+  expect tab.is_visible("Season {season + 1} is in") and tab.count(css(".score")) == 12
+}
+
+test "in every season, each of five identical groups is shown and asked about" {
+  season = each(0, 1, 2)
+  plan = plan_of(["xxxx", ".... xxxx", ".... .... xxxx", "x", "x", ".x", ".x"])
+  expect_warnings(open_planned(season, plan), season, [
+    "Shade and the top shelf have identical assignments.",
+    "Current and the middle shelf have identical assignments.",
+    "Snails and the bottom shelf have identical assignments.",
+    "Plankton and Minerals have identical assignments.",
+    "Chill and Moonlight have identical assignments.",
+  ])
+}
+
+test "in every season, a sound plan is run at once, and one warning is enough to ask" {
+  season = each(0, 1, 2)
+  expect_warnings(open_planned(season, plan_of(balanced_rows)), season, [])
+
+  // After season 1, the earlier seasons have separated these two. They're identical all the same.
+  var rows = balanced_rows
+  rows[6] = rows[5]
+  expect_warnings(open_planned(season, plan_of(rows)), season, [
+    "Chill and Moonlight have identical assignments.",
+  ])
+}
+
+const names: [Str; 10] = [
+  "Shade", "Current", "Snails", "Plankton", "Minerals", "Chill", "Moonlight",
+  "the top shelf", "the middle shelf", "the bottom shelf",
+]
+
+// What the planner should say, worked out from the rows as text, with none of the rules' code.
+fn model_headlines(patterns: [Pattern]) -> List<Text> {
+  rows = (patterns + [Pattern.top, :middle, :bottom]).map(pattern => pattern.row)
+  var identical = List<Text>(), others = List<Text>()
+  for at, row in rows[..7] {
+    twins = List.filled_by(10, other => other).filter(other => rows[other] == row)
+    if twins.size > 1 and twins[0] == at {
+      leading = twins[..twins.size - 1].map(twin => names[twin]).join(", ")
+      identical.push("{leading} and {names[twins[twins.size - 1]]} have identical assignments.")
+    }
+
+    if not row.has('x') {
+      if twins.size == 1 { others.push("{names[at]} isn't in any tank.") }
+    } else if not row.has('.') {
+      if twins.size == 1 { others.push("{names[at]} is in every tank.") }
+    } else {
+      reversed = row.replace("x", "o").replace(".", "x").replace("o", ".")
+      for other in at + 1..10 {
+        if rows[other] == reversed {
+          others.push("{names[at]} and {names[other]} are exact opposites.")
+        }
+      }
+    }
+  }
+
+  identical + others
+}
+
+fn plan_from(patterns: [Pattern]) -> Plan { plan_of(patterns.map(pattern => pattern.row)) }
+
+test "the planner's list is just what a plain model says" (patterns: [Pattern; 7]) {
+  expect warnings(plan_from(patterns)).map(headline) == model_headlines(patterns)
+}
+
+test "in every season, the page shows and asks about what the model says" {
+  set_time_limit(120s)
+  season = each(0, 1, 2)
+  var rng = random.stream(each(0..8), season)
+  patterns = List.filled_by(7, _ => Pattern.all[rng.below(Pattern.all.size)])
+  expect_warnings(open_planned(season, plan_from(patterns)), season, model_headlines(patterns))
+}
+
+test "a very long list of warnings is shown in full" {
+  patterns: [Pattern; 7] = [:top, :top, :top, :not_top, :not_top, :not_top, :not_top]
+  expected = model_headlines(patterns)
+  expect expected.size == 18
+  expect_warnings(open_planned(2, plan_from(patterns)), 2, expected)
 }
 
 test "the web counts the pairs that overlap" {
