@@ -14,6 +14,11 @@ import ./views/notebook { NotebookScreen }
 import ./views/reef { ReefScreen }
 import ./views/tanks { TanksScreen }
 
+// Only the New reef dialog can replace the game. Anything else that saves is a move, and
+// `Saved.play` claims that a move keeps the reef and its results.
+claim never uses Storage.set except [session.play, session.start_over]
+claim never uses session.start_over except [NewReefDialog]
+
 // In every season, a plan that has a warning is run only if the player insists.
 claim before session.run_season(_, plan) {
   warnings(plan).is_empty() or dialog.confirm returned true

@@ -36,7 +36,11 @@ pub type Game {
 
 pub Game is Json
 
-pub fn Game.new(world: World) -> Game { Game { world } }
+pub fn Game.new(world: World) -> Game {
+  claim identical(result.world, world) and result.plans.is_empty() and result.report is none
+
+  Game { world }
+}
 
 // This is none once there's no season left to run.
 pub fn Game.next_season(self) -> Season? {
@@ -82,10 +86,17 @@ pub fn Game.trials(self) -> List<Trial> {
   })
 }
 
-// However a game goes on, its earlier results stay as they were. The conditions here are the ones
-// that every method of Game keeps.
+// Whether `after` is still the same game: its reef and the seasons so far are as they were, and so
+// is all the rest once it's over. Every method of Game keeps this.
+pub spec fn continues(before: Game, after: Game) -> Bool {
+  identical(after.world, before.world)
+    and after.plans.size >= before.plans.size
+    and after.plans[..before.plans.size] == before.plans
+    and (before.report is none or identical(after, before))
+}
+
+// However a game goes on, its earlier results stay as they were.
 pub proof fn results_never_change(before: Game, after: Game) {
-  require identical(after.world, before.world)
-  require after.plans.size >= before.plans.size and after.plans[..before.plans.size] == before.plans
+  require continues(before, after)
   claim every index, trial in before.trials() { after.trials()[index] == trial }
 }

@@ -72,6 +72,7 @@ test "another reef starts with nothing from the last" {
 test "a reload before the first move keeps the reef" {
   tab = open_tab("/")
   title = reef_title(tab)
+  expect tab.stored(:local, "twelve-tanks") is not none
   tab.reload()
   expect reef_title(tab) == title
 }
@@ -80,5 +81,10 @@ test "a damaged save gives way to a new game" {
   tab = open_tab("/")
   tab.store(:local, "twelve-tanks", `{"game":{"world":7}}`)
   tab.reload()
-  expect first_season(tab).size == 12
+  results = first_season(tab)
+  expect results.size == 12
+  tab.reload()
+  tab.click("Season 1")
+  expect tab.texts(css(".score")) == results
+  expect tab.stored(:local, "twelve-tanks.unread") == `{"game":{"world":7}}`
 }

@@ -1,0 +1,58 @@
+// What's kept in the browser, and every move that can change it short of starting a new reef.
+import json { Json }
+import ./game { Game, Report, continues, recipe_limit }
+import ./lab { Mix, Pair, Season, Shelf, Treatment }
+import ./plan { Plan }
+import ./theory { Theory }
+import ./world { Role }
+
+pub data Saved {
+  game: Game,
+  draft: Plan = Plan {},
+  theory: Theory = Theory {},
+  recipe: Mix = Mix {},
+}
+
+pub Saved is Json
+
+pub type Move =
+  | set_draft(Plan)
+  | run_season(Season, Plan)
+  | name_role(Treatment, Role?)
+  | name_sunny(Shelf?)
+  | name_pair(Pair)
+  | load(Treatment, is_loaded: Bool)
+  | treat_reef(Report)
+
+pub fn Saved.play(edit self, move: Move) {
+  claim continues(old @game, @game)
+
+  // Only running a season or treating the reef touches the game, and each does so when it may.
+  claim match move {
+    :run_season(season, plan) if old @game.next_season() == season => {
+      @game.plans == old @game.plans + [plan] and @game.report is none
+    }
+    :treat_reef(report)
+        if old @game.report is none
+          and old @game.plans.size > 0
+          and report.recipe.size() <= recipe_limit => {
+      @game.plans == old @game.plans and @game.report == report
+    }
+    else => identical(@game, old @game)
+  }
+
+  // The boat is never overloaded.
+  claim if old @recipe.size() <= recipe_limit { @recipe.size() <= recipe_limit }
+
+  match move {
+    :set_draft(plan) => @draft = plan
+    :run_season(season, plan) => if @game.run_season(season, plan) { @draft = Plan {} }
+    :name_role(treatment, role) => @theory.name(treatment, role)
+    :name_sunny(shelf) => @theory.sunny = shelf
+    :name_pair(pair) => @theory.name_pair(pair)
+    :load(treatment, is_loaded) => {
+      if not is_loaded or @recipe.size() < recipe_limit { @recipe.set(treatment, is_loaded) }
+    }
+    :treat_reef(report) => _ = @game.treat_reef(report)
+  }
+}
