@@ -57,10 +57,10 @@ pub fn undo_draft() {
   if @history.undo(edit plan) { play(:set_draft(plan)) }
 }
 
-// Does nothing if the season has been run meanwhile, as from another tab.
-pub fn run_season(season: Season, plan: Plan) {
+// Does nothing if another tab has meanwhile run the season, or left the reef.
+pub fn run_season(reef: ReefNumber, season: Season, plan: Plan) {
   @history.clear()
-  play(:run_season(season, plan))
+  play(:run_season(reef, season, plan))
 }
 
 pub fn name_role(treatment: Treatment, role: Role?) { play(:name_role(treatment, role)) }
@@ -71,4 +71,4 @@ pub fn name_pair(pair: Pair) { play(:name_pair(pair)) }
 
 pub fn load(treatment: Treatment, is_loaded: Bool) { play(:load(treatment, is_loaded)) }
 
-pub fn treat_reef(report: Report) { play(:treat_reef(report)) }
+pub fn treat_reef(reef: ReefNumber, report: Report) { play(:treat_reef(reef, report)) }

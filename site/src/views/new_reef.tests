@@ -69,6 +69,30 @@ test "another reef starts with nothing from the last" {
   expect tab.value("Verdict on Chill") == "" and not tab.is_checked("Load Chill")
 }
 
+test "a yes to running a season doesn't spend one on a reef that another tab has started" {
+  slow = open_calm_reef()
+  slow.click("Run season 1")
+  quick = open_tab("/")
+  start_reef(quick, "314")
+  give(quick, "Chill", "A1")
+  slow.click("Run it anyway")
+  for tab in [slow, quick] {
+    expect tab.is_visible("Run season 1") and mix_in(tab, 0) == "Chill"
+    expect reef_title(tab) == ["Reef 314 is waiting"]
+  }
+}
+
+test "a yes to treating the reef doesn't end a game that another tab has started" {
+  slow = open_notebook()
+  slow.click("Reef")
+  slow.click("Treat the reef")
+  quick = open_tab("/")
+  start_reef(quick, "314")
+  expect first_season(quick).size == 12
+  slow.click("Yes, treat it")
+  for tab in [slow, quick] { expect reef_title(tab) == ["Reef 314 is waiting"] }
+}
+
 test "a reload before the first move keeps the reef" {
   tab = open_tab("/")
   title = reef_title(tab)

@@ -20,13 +20,14 @@ live percent = @treated_with.map(recipe => percent_restored(@world, recipe)) els
 action treat_reef(report: Report) {
   skip if running
 
+  reef = @world.number
   if await dialog.confirm(
     "Treat the reef?",
     last_words(report),
     accept: "Yes, treat it",
     decline: "Not yet",
   ) {
-    session.treat_reef(report)
+    session.treat_reef(reef, report)
     Window.scroll_into_view("masthead")
   }
 }

@@ -47,6 +47,7 @@ pub fn show_season(season: Season) {
 action run_season(season: Season, plan: Plan) {
   skip if running
 
+  reef = session.game.world.number
   headlines = warnings(plan).map(headline)
   if not headlines.is_empty() {
     title = "Run season {season + 1} despite {headlines.size.with_noun("warning", "warnings")}?"
@@ -57,7 +58,7 @@ action run_season(season: Season, plan: Plan) {
   }
 
   show_season(season)
-  session.run_season(season, plan)
+  session.run_season(reef, season, plan)
   Window.scroll_into_view("rack")
 }
 
