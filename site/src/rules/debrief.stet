@@ -13,6 +13,11 @@ pub const verdict_count = treatment_count + 1
 const noticeable = 3.0
 
 pub fn right_verdicts(world: World, theory: Theory) -> Int {
+  // Full marks go to the true theory, and to no other.
+  spec has_every_role = every each: Treatment { theory.role_of(each) == world.role_of(each) }
+  claim 0 <= result <= verdict_count
+  claim (result == verdict_count) == (has_every_role and theory.sunny == world.sunny)
+
   roles = Treatment.all.count(treatment => theory.role_of(treatment) == world.role_of(treatment))
   roles + (if theory.sunny == world.sunny { 1 } else { 0 })
 }

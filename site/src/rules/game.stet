@@ -86,6 +86,11 @@ pub fn Game.trials(self) -> List<Trial> {
   })
 }
 
+// Every reef can be fully restored in one trip.
+pub proof fn best_recipe_fits_the_boat(world: World) {
+  claim world.best_recipe().size() <= recipe_limit
+}
+
 // Whether `after` is still the same game: its reef and the seasons so far are as they were, and so
 // is all the rest once it's over. Every method of Game keeps this.
 pub spec fn continues(before: Game, after: Game) -> Bool {

@@ -52,6 +52,8 @@ fn are_distinct(strong: Treatment, mild: Treatment, harmful: Treatment, pair: Pa
 
 // The same number always gives the same reef, so a class can share one.
 pub fn World.new(number: ReefNumber) -> World {
+  claim result.number == number
+
   var rng = random.new(number)
   cast = rng.sample(Treatment.all, 5)
   partners = cast[3..].sorted_by(treatment => Int(treatment))
@@ -94,6 +96,7 @@ pub fn World.role_of(self, treatment: Treatment) -> Role {
 // How much a mix adds to the color. It's the same in every tank and season, and on the reef.
 pub fn World.effect(self, mix: Mix) -> Int {
   claim -13 <= result <= 53
+  claim if mix == Mix {} { result == 0 }
 
   var total = 0
   if mix.has(@strong) { total += @strong_gain }
@@ -106,12 +109,20 @@ pub fn World.effect(self, mix: Mix) -> Int {
 pub fn World.tank_color(self, season: Season, tank: Tank, mix: Mix) -> Int {
   claim 0 <= result <= 100
 
+  // Each result has the luck of its own tank and season, and only one shelf has the sun.
+  spec is_sunny = tank / 4 == Int(@sunny)
+  claim result == 25 + @effect(mix) + (if is_sunny { 10 } else { 0 }) + @luck[season][tank]
+
   sun = if shelf_of(tank) == @sunny { sun_gain } else { 0 }
   untreated_color + @effect(mix) + sun + @luck[season][tank]
 }
 
 // The reef has no shelves, and is so large that its luck averages out.
-pub fn World.reef_color(self, recipe: Mix) -> Int { untreated_color + @effect(recipe) }
+pub fn World.reef_color(self, recipe: Mix) -> Int {
+  claim result == 25 + @effect(recipe)
+
+  untreated_color + @effect(recipe)
+}
 
 pub fn World.best_recipe(self) -> Mix {
   claim every other: Mix { @effect(other) <= @effect(result) }
@@ -122,6 +133,11 @@ pub fn World.best_recipe(self) -> Mix {
   recipe.set(@pair.first, true)
   recipe.set(@pair.second, true)
   recipe
+}
+
+// Every reef has as many treatments in each role as the player is told.
+pub proof fn roles_are_as_promised(world: World, role: Role) {
+  claim Treatment.all.count(treatment => world.role_of(treatment) == role) == role.count
 }
 
 // Each treatment does what its role says, whatever else is in the tank.
