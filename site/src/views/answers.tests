@@ -1,5 +1,8 @@
 import test_tabs { css }
-import ../player { fill, name_all, open_calm_reef, open_notebook, treat_reef }
+import ../player { fill, name_all, open_calm_reef, open_game, open_notebook, treat_reef }
+import ../rules/examples { balanced_rows, calm_world, game_of, plan_of }
+import ../rules/lab { Pair }
+import ../rules/plan { Plan }
 
 with test_tabs
 
@@ -41,6 +44,84 @@ test "someone who changed one thing at a time is told why they missed the pair" 
   tab.click("Go to the reef")
   treat_reef(tab, "Current Chill")
   expect tab.has_text(css(".lessons"), "Shade and Snails never shared a tank")
+}
+
+test "the lessons tell a half-tested pair, and a treatment that the sun made look worse" {
+  tab = open_game(game_of(calm_world(), [plan_of(["xx", "", "xx"])]))
+  treat_reef(tab, "")
+  lessons = tab.texts(css(".lessons li"))
+  expect lessons[0].starts_with("Shade and Snails did share a tank. To test them as a pair,")
+
+  // Neither of their tanks is sunny, and 4 of the other 10 are.
+  expect lessons[3].contains("look 4 points worse than it is.")
+}
+
+test "an evenly spread design is praised" {
+  plan = plan_of(balanced_rows)
+  tab = open_game(game_of(calm_world(), [plan, plan.flipped()]))
+  treat_reef(tab, "")
+  expect tab.texts(css(".lessons li.right")) == [
+    "Shade and Snails shared 6 tanks and were tried apart too, so their teamwork could show.",
+    "You spread the treatments well enough that the sunny shelf hardly favored any.",
+  ]
+}
+
+// Two reefs that differ in every answer, but whose luck gives them the same results for this plan.
+fn lookalikes(plan: Plan) -> (World, World) {
+  var calm = calm_world()
+  var other = World {
+    ..calm_world(),
+    strong: :minerals,
+    strong_gain: 14,
+    mild: :plankton,
+    mild_gain: 11,
+    harmful: :shade,
+    loss: 10,
+    pair: Pair { first: :current, second: :moonlight },
+    pair_gain: 20,
+    sunny: :top,
+  }
+
+  for season in 0..3 {
+    for tank, mix in plan.mixes {
+      gap = calm.tank_color(season, tank, mix) - other.tank_color(season, tank, mix)
+      other.luck[season][tank] = gap / 2
+      calm.luck[season][tank] = gap / 2 - gap
+    }
+  }
+
+  (calm, other)
+}
+
+// All that each screen says, and last of all what the answers do.
+fn tour(world: World, plans: [Plan]) -> List<Text> {
+  tab = open_game(game_of(world, plans))
+  var screens: List<Text> = [tab.screen()]
+  for press in ["Season 1", "By color", "Notebook", "In pairs", "Logbook", "One by one"] {
+    tab.click(press)
+    screens.push(tab.screen())
+  }
+
+  name_all(tab)
+  for press in ["Subtract my theory", "Reef", "Load Current", "Treat the reef", "Yes, treat it"] {
+    screens.push(tab.screen())
+    tab.click(press)
+  }
+
+  screens.push(tab.screen())
+  tab.close()
+  screens
+}
+
+test "until the reef is treated, the page gives away nothing that the results don't" {
+  set_time_limit(120s)
+  plan = plan_of(["x", ".x", "..x", ".... x", ".... .x", ".... ..x", ".... ...x"])
+  plans = List.filled(each(1, 2, 3), plan)
+  (calm, other) = lookalikes(plan)
+  (seen, also_seen) = (tour(calm, plans), tour(other, plans))
+  last = seen.size - 1
+  expect seen[..last] == also_seen[..last]
+  expect seen[last] != also_seen[last]
 }
 
 test "the sun shows on the rack only after the game" {

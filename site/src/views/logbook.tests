@@ -32,4 +32,7 @@ test "all three seasons are listed at once" {
   tab.click("Logbook")
   rows = tab.texts(css("tbody tr"))
   expect rows.size == 36 and rows[25] == "3 A2 41 Current"
+  tab.click("Download CSV")
+  lines = tab.downloads()[0].text().lines()
+  expect lines.size == 37 and lines[30] == "3,B2,middle,0,0,0,0,0,1,0,45"
 }

@@ -1,5 +1,6 @@
 import test_tabs { css }
-import ../player { fill, open_calm_reef, open_notebook }
+import ../player { fill, open_calm_reef, open_game, open_notebook }
+import ../rules/examples { calm_world, game_of, plan_of }
 
 with test_tabs
 
@@ -25,6 +26,15 @@ test "the dots and bars stand at their colors" {
   expect tab.attribute(css("#strip-plankton .having circle"), "cx") == "13.0%"
   expect tab.attribute(css("#strip-current .having .mean"), "x1") == "51.0%"
   expect tab.attribute(css("#strip-current .lacking .mean"), "x1") == "27.5%"
+}
+
+test "a treatment that's everywhere has no difference, and a large leftover widens the axis" {
+  // With no theory, A1's 63 is about 31 above the average.
+  tab = open_game(game_of(calm_world(), [plan_of(["x", "x", "x", "", "xxxx xxxx xxxx"])]))
+  tab.click("Notebook")
+  expect tab.texts(css("#strip-minerals .difference")) == ["In every tank"]
+  tab.click("Subtract my theory")
+  expect tab.texts(css(".heading text")) == ["−40", "−20", "0", "20", "40"]
 }
 
 test "a treatment that has only ever filled one shelf is marked as tangled" {
