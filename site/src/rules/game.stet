@@ -23,6 +23,7 @@ pub type Game {
 }
   claim @plans.size <= season_count
   claim if @report is some(report) { report.recipe.size() <= recipe_limit }
+  claim @report is none or @plans.size > 0
   // The true effects stay fixed.
   claim every method { identical(@world, old @world) }
   // A season that has been run is never changed or taken back.

@@ -1,5 +1,10 @@
+import json
 import test_tabs { BrowserTab, css, open_tab }
-import ../player { fill, give, mix_in, open_calm_reef, open_notebook, start_reef, treat_reef }
+import ../player {
+  fill, give, mix_in, open_calm_reef, open_notebook, open_save, start_reef, treat_reef,
+}
+import ../rules/examples { calm_world }
+import ../rules/game { Game }
 
 with test_tabs
 
@@ -111,4 +116,10 @@ test "a damaged save gives way to a new game" {
   tab.click("Season 1")
   expect tab.texts(css(".score")) == results
   expect tab.stored(:local, "twelve-tanks.unread") == `{"game":{"world":7}}`
+}
+
+test "a save that has ended without a season counts as damaged" {
+  unplayed = json.encode(Game(calm_world())).cut_text(`,"plans"`).0
+  tab = open_save(`{"game":` + unplayed + `,"report":{"theory":{},"recipe":{}}}}`)
+  expect first_season(tab).size == 12
 }
