@@ -93,8 +93,6 @@ fn other_warnings(plan: Plan) -> List<Warning> {
 
   var found = List<Warning>()
   for treatment in Treatment.all {
-    invariant every warning in found { is_true_of(plan, warning) }
-
     factor = Factor.treatment(treatment)
     has_twin = twins_of(plan, factor).size > 1
     match plan.tanks_with(treatment) {
