@@ -20,12 +20,16 @@ It's written in Stet, whose pages are experimental. It has been tried only in Ch
 - Each tank gives exactly one result per season, and rearranging the display never rerolls it.
 - The planner warns whenever two treatments, or a treatment and a shelf, have identical assignments.
 - The true effects stay fixed throughout a game.
+- Every result has natural variation of its own.
+- The same number gives everyone the same reef, in every version of the page.
 
 Where the brief is silent, these were chosen:
 
 - A tank's color is 25, plus its treatments' effects, plus 10 on the sunny shelf, plus luck of up to 12 either way. Nothing carries over from one season to the next. The reef has no sun and no luck.
-- Treatments that are in no tank count as identical, so an empty plan has a warning. The planner also warns of exact opposites, and of a treatment that's in every tank or none. A plan with warnings can still be run, once you confirm it.
+- Treatments that are in no tank count as identical, so an empty plan has a warning. The planner also warns of exact opposites, and of a treatment that's in every tank or none, unless it's already named as identical to another. A plan with warnings can still be run, once you confirm it.
 - The reef can be treated after any season. That ends the game.
+- All of a browser's tabs play one game. If one tab moves to another reef while a second is asking to run a season or treat the reef, a yes there does nothing.
+- A save that can't be read gives way to a new game, which is kept from its first move.
 - The notebook's ± is two standard errors. With few tanks, that's narrower than a 95% interval.
 
 ## What's proved
@@ -33,26 +37,41 @@ Where the brief is silent, these were chosen:
 These are about the code in site/src/rules.
 
 - A game has exactly one result for each tank in each season that has been run. Seasons are run once each, in order, and there are at most three.
-- Nothing that a game can do changes its true effects, its luck or an earlier result. Once the reef is treated, the game doesn't change at all.
-- Rearranging a season's tanks never changes, drops or repeats a result.
-- The planner's list calls two treatments, or a treatment and a shelf, identical when they're in just the same tanks, and only then.
-- A mix of treatments adds the same amount in every tank, in every season and on the reef. Each treatment does what its role says, whatever it's mixed with, and a tank's color is always from 0 to 100.
-- No recipe beats the one that's called best, and a reef counts as 100% restored only for a recipe that's as good.
+- No move changes a game's true effects, its luck or an earlier result. Once the reef is treated, no move changes the game at all.
+- Only running a season or treating the reef changes the game. Each is accepted just when the rules allow it and it names the game's reef. No move overloads the boat.
+- Rearranging a season's tanks puts them in the chosen order, and never changes, drops or repeats a result.
+- The planner's list calls two treatments, or a treatment and a shelf, identical when they're in just the same tanks, and only then. Its other warnings are never false alarms. That none of those is missing is only tested.
+- A tank's color is 25, plus its mix's effect, plus 10 on the sunny shelf, plus the luck of that tank and season, and is always from 0 to 100. How the luck is drawn is only tested.
+- A mix of treatments adds the same amount in every tank, in every season and on the reef. Each treatment does what its role says, whatever it's mixed with, and every reef has the promised number of each role.
+- No recipe beats the one that's called best, and that one fits on the boat. A reef counts as 100% restored only for a recipe that's as good.
+- The true theory gets all eight verdicts right, and no other does.
+
+These are in site/src/app.stet, and cover every handler on the page, including any that's added later. They rest on Stet's experimental model of a page.
+
+- While there is a save that can be read, only the New reef dialog can start another game. Every other save goes through `session.play`. That's one line, which applies a move to the saved game, and the line itself is only tested.
+- In every season, a plan that has a warning is run only after a yes, and the reef is treated only after one. What the question says is only tested.
+
+## What's checked as the page runs
+
+- A save is read only if its numbers are in range and it keeps the limits on seasons and on the treated recipe. One that's edited by hand within those is believed.
+- No treatment on a reef has two roles. That's checked whenever a reef is made or loaded, and the proofs about roles rest on it. A test makes all 9,999.
 
 ## What's only tested
 
-- All that the page draws and says, including that it shows the planner's list, and the order in which tanks are rearranged.
-- Saving, reloading, undo, and two tabs that play the same game.
-- The other warnings, the notebook's averages and fits, the marking of verdicts, and the lessons at the end.
-- That each of the 9,999 reefs has the promised number of each role.
+- All that the page draws and says. In each of the three seasons, the warnings and the question before a run are compared with a plain model. Whole games are played through the page, in one tab and in two, and their results are read back.
+- That a number always gives the same reef. A fingerprint pins all 9,999, and reef 314's 36 results are read from the page. If one of those tests fails, teachers' answers have become wrong, so mend the code and not the test.
+- That each of a game's 36 results has luck, which over all the reefs is even-handed, as large as the page says and uncorrelated with the others'.
+- That the page's text gives away no answer until the reef is treated. Two reefs that have different answers and the same results read just the same.
+- Saving, reloading, undo, and two tabs that play the same game. A browser has no lock on its storage, so if two tabs save within a few milliseconds, one move can be lost.
+- The notebook's averages and fits, a score short of full marks, and the lessons at the end.
 - That the game teaches what it means to. On 40 reefs, the theory that fits best is the true one on at least 38 after three scattered seasons, and on at most 8 after three seasons of one treatment at a time.
 
 ## The code
 
 | In site/src | |
 |-|-|
-| rules/ | The game and its statistics, with no vars or views |
-| session.stet | The saved game, and every change to it |
+| rules/ | The game, its moves and its statistics, with no vars or views |
+| session.stet | The saved game, and the only code that writes it |
 | views/ | The three screens and their parts |
 | art/ | The corals, tanks and reef, in SVG |
 
