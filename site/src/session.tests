@@ -1,7 +1,7 @@
 // Whole games, played through the page, in which no result may change.
 import random
 import test_tabs { BrowserTab, css, open_tab }
-import ./player { fill, give, name_all, open_game, start_reef }
+import ./player { fill, give, mix_in, name_all, open_game, start_reef }
 import ./rules/examples { game_of, three_plans }
 import ./rules/lab { tank_label }
 
@@ -148,4 +148,36 @@ test "two tabs that take turns at random play one game, as a plain model does" {
     other.click("Reef")
     expect other.is_visible("Reef {reef} is waiting") == not has_ended
   }
+}
+
+test "a yes to running a season doesn't erase the plan that another tab has made since" {
+  slow = open_game(Game(World(314)))
+  slow.click("Run season 1")
+  quick = open_tab("/")
+  fill(quick, "One treatment at a time")
+  slow.click("Run it anyway")
+  expect quick.is_visible("Run season 1") and mix_in(quick, 0) == "Shade"
+}
+
+test "a yes to treating the reef doesn't leave behind what another tab has loaded since" {
+  slow = open_game(game_of(World(314), three_plans()))
+  slow.click("Reef")
+  slow.click("Treat the reef")
+  quick = open_tab("/")
+  quick.click("Reef")
+  quick.click("Load Chill")
+  slow.click("Yes, treat it")
+  expect quick.is_visible("Reef 314 is waiting") and quick.is_checked("Load Chill")
+}
+
+test "a yes to treating the reef doesn't end a second try at the same reef" {
+  slow = open_game(game_of(World(314), three_plans()))
+  slow.click("Reef")
+  slow.click("Treat the reef")
+  quick = open_tab("/")
+  start_reef(quick, "314")
+  fill(quick, "One treatment at a time")
+  quick.click("Run season 1")
+  slow.click("Yes, treat it")
+  expect slow.is_visible("Reef 314 is waiting")
 }
