@@ -181,3 +181,41 @@ test "a yes to treating the reef doesn't end a second try at the same reef" {
   slow.click("Yes, treat it")
   expect slow.is_visible("Reef 314 is waiting")
 }
+
+type Change = plan | run | verdict | shelf | load | treat | same_reef | other_reef
+
+fn make(tab: BrowserTab, change: Change) {
+  if change is :verdict | :shelf | :load { tab.click("Reef") }
+  match change {
+    :plan => give(tab, "Chill", "A1")
+    :run => {
+      fill(tab, "One treatment at a time")
+      tab.click("Run season 2")
+    }
+    :verdict => tab.type("Verdict on Chill", "Harms")
+    :shelf => tab.type("Sunny shelf", "Top shelf")
+    :load => tab.click("Load Chill")
+    :treat => player.treat_reef(tab, "Shade")
+    :same_reef | :other_reef => {
+      start_reef(tab, if change == :same_reef { "314" } else { "315" })
+      tab.click("Run season 1")
+      tab.click("Run it anyway")
+    }
+  }
+}
+
+test "whatever another tab does during a question, a yes changes nothing, and says why" {
+  set_time_limit(120s)
+  (screen, ask, yes) =
+    each(("Tanks", "Run season 2", "Run it anyway"), ("Reef", "Treat the reef", "Yes, treat it"))
+
+  slow = open_game(game_of(World(314), three_plans()[..1]))
+  slow.click(screen)
+  slow.click(ask)
+  quick = open_tab("/")
+  make(quick, Change.all[each(0..Change.all.size)])
+  before = quick.stored(:local, "twelve-tanks")
+  slow.click(yes)
+  expect quick.stored(:local, "twelve-tanks") == before
+  expect slow.is_visible("Another tab has changed the game, so nothing was done.")
+}

@@ -45,6 +45,12 @@ pub fn Saved.play(edit self, move: Move) {
     else => identical(@game, was)
   }
 
+  // A season is never spent on any plan but the one that's in the tanks, and a game never ends with
+  // any verdicts or recipe but the player's latest.
+  claim @game.plans == was.plans or @game.plans == was.plans + [old @draft]
+  claim @game.report == was.report
+    or @game.report == Report { theory: old @theory, recipe: old @recipe }
+
   // The boat is never overloaded.
   claim if old @recipe.size() <= recipe_limit { @recipe.size() <= recipe_limit }
 
