@@ -28,7 +28,7 @@ Where the brief is silent, these were chosen:
 - A tank's color is 25, plus its treatments' effects, plus 10 on the sunny shelf, plus luck of up to 12 either way. Nothing carries over from one season to the next. The reef has no sun and no luck.
 - Treatments that are in no tank count as identical, so an empty plan has a warning. The planner also warns of exact opposites, and of a treatment that's in every tank or none, unless it's already named as identical to another. A plan with warnings can still be run, once you confirm it.
 - The reef can be treated after any season. That ends the game.
-- All of a browser's tabs play one game. If one tab moves to another reef while a second is asking to run a season or treat the reef, a yes there does nothing.
+- All of a browser's tabs play one game. If one tab changes anything while a second is asking to run a season or treat the reef, a yes there does nothing, and says so.
 - A save that can't be read gives way to a new game, which is kept from its first move.
 - The notebook's ± is two standard errors. With few tanks, that's narrower than a 95% interval.
 
@@ -38,7 +38,7 @@ These are about the code in site/src/rules.
 
 - A game has exactly one result for each tank in each season that has been run. Seasons are run once each, in order, and there are at most three.
 - No move changes a game's true effects, its luck or an earlier result. Once the reef is treated, no move changes the game at all.
-- Only running a season or treating the reef changes the game. Each is accepted just when the rules allow it and it names the game's reef. No move overloads the boat.
+- Only running a season or treating the reef changes the game. Each is accepted just when the rules allow it and the save is still the one that it was asked about. A season uses the plan that's in the tanks, and the reef gets the latest verdicts and recipe. No move overloads the boat.
 - Rearranging a season's tanks puts them in the chosen order, and never changes, drops or repeats a result.
 - The planner's list calls two treatments, or a treatment and a shelf, identical when they're in just the same tanks, and only then. Its other warnings are never false alarms. That none of those is missing is only tested.
 - A tank's color is 25, plus its mix's effect, plus 10 on the sunny shelf, plus the luck of that tank and season, and is always from 0 to 100. How the luck is drawn is only tested.
@@ -48,7 +48,7 @@ These are about the code in site/src/rules.
 
 These are in site/src/app.stet, and cover every handler on the page, including any that's added later. They rest on Stet's experimental model of a page.
 
-- While there is a save that can be read, only the New reef dialog can start another game. Every other save goes through `session.play`. That's one line, which applies a move to the saved game, and the line itself is only tested.
+- While there is a save that can be read, only the New reef dialog can start another game. Every other save goes through `session.play`. That has one line, which applies a move to the saved game, and the line itself is only tested.
 - In every season, a plan that has a warning is run only after a yes, and the reef is treated only after one. What the question says is only tested.
 
 ## What's checked as the page runs
@@ -75,4 +75,4 @@ These are in site/src/app.stet, and cover every handler on the page, including a
 | views/ | The three screens and their parts |
 | art/ | The corals, tanks and reef, in SVG |
 
-The page uses Stet's look, icons, tabs, dialogs, menus, tooltips, shortcuts, undo and data table. It leaves out extra/sortable, since dragging a tank to another place would look like moving it to another shelf, and toasts, since a warning has to stay while it's true. The rows of plots and the triangle of pairs are charts in a fixed order, so they don't use the data table.
+The page uses Stet's look, icons, tabs, dialogs, menus, tooltips, toasts, shortcuts, undo and data table. It leaves out extra/sortable, since dragging a tank to another place would look like moving it to another shelf. The planner's warnings aren't toasts, since each has to stay while it's true. The rows of plots and the triangle of pairs are charts in a fixed order, so they don't use the data table.

@@ -2,6 +2,7 @@
 import icons { Icon }
 import widgets/dialog
 import widgets/tabs
+import widgets/toasts
 import widgets/tooltips
 import ./art/coral { Gradients }
 import ./keys
@@ -20,12 +21,12 @@ claim never uses Storage.set except [session.play, session.start_over]
 claim never uses session.start_over except [NewReefDialog]
 
 // In every season, a plan that has a warning is run only if the player insists.
-claim before session.run_season(_, _, plan) {
-  warnings(plan).is_empty() or dialog.confirm returned true
+claim before session.run_season(seen) {
+  warnings(seen.draft).is_empty() or dialog.confirm returned true
 }
 
 // The game ends only if the player agrees.
-claim before session.treat_reef(_, _) { dialog.confirm returned true }
+claim before session.treat_reef(_) { dialog.confirm returned true }
 
 view Page() {
   var is_starting_over = false
@@ -67,6 +68,7 @@ view Page() {
     }
     if @is_starting_over { <NewReefDialog on.close={@is_starting_over = false}/> }
     <dialog.ConfirmDialog/>
+    <toasts.ToastList/>
     <tooltips.Tooltips/>
   </div>
 }

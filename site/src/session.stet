@@ -1,10 +1,11 @@
 // The game in progress, which is saved in the browser and shared by all of its tabs.
 import storage
 import extra/undo
-import ./rules/game { Game, Report }
-import ./rules/lab { Pair, Season, Shelf, Tank, Treatment }
+import widgets/toasts
+import ./rules/game { Game }
+import ./rules/lab { Pair, Shelf, Tank, Treatment }
 import ./rules/plan { Plan }
-import ./rules/saved { Move, Saved }
+import ./rules/saved { Move, Outdated, Saved }
 import ./rules/world { ReefNumber, Role, World }
 
 var first_reef = random_reef()
@@ -16,14 +17,15 @@ live store = storage.slot(
   on.outside_change: @history.clear(),
 )
 
-pub live game = @store.value.game
+pub live saved = @store.value
+pub live game = @saved.game
 pub live trials = @game.trials()
-pub live draft = @store.value.draft
+pub live draft = @saved.draft
 pub live can_undo = @history.can_undo()
 
 // Once the reef has been treated, these are the ones that were handed in.
-pub live theory = @game.report?.theory else @store.value.theory
-pub live recipe = @game.report?.recipe else @store.value.recipe
+pub live theory = @game.report?.theory else @saved.theory
+pub live recipe = @game.report?.recipe else @saved.recipe
 pub live is_over = @game.report is not none
 
 // Without this, a reload before the first move would deal another reef.
@@ -39,7 +41,15 @@ pub fn start_over(number: ReefNumber) {
 }
 
 // Every other change to what's saved comes through here, as app.stet claims.
-fn play(move: Move) { @store.change(saved => saved.play(move)) }
+fn play(move: Move) {
+  @store.change(newest => newest.play(move)) catch Outdated(_) {
+    toasts.show(
+      "Another tab has changed the game, so nothing was done.",
+      kind: :warning,
+      duration: 10s,
+    )
+  }
+}
 
 pub fn toggle(tank: Tank, treatment: Treatment) {
   var plan = copy @draft
@@ -57,10 +67,9 @@ pub fn undo_draft() {
   if @history.undo(edit plan) { play(:set_draft(plan)) }
 }
 
-// Does nothing if another tab has meanwhile run the season, or left the reef.
-pub fn run_season(reef: ReefNumber, season: Season, plan: Plan) {
+pub fn run_season(seen: Saved) {
   @history.clear()
-  play(:run_season(reef, season, plan))
+  play(:run_season(seen))
 }
 
 pub fn name_role(treatment: Treatment, role: Role?) { play(:name_role(treatment, role)) }
@@ -71,4 +80,4 @@ pub fn name_pair(pair: Pair) { play(:name_pair(pair)) }
 
 pub fn load(treatment: Treatment, is_loaded: Bool) { play(:load(treatment, is_loaded)) }
 
-pub fn treat_reef(reef: ReefNumber, report: Report) { play(:treat_reef(reef, report)) }
+pub fn treat_reef(seen: Saved) { play(:treat_reef(seen)) }

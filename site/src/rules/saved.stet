@@ -1,10 +1,10 @@
 // What's kept in the browser, and every move that can change it short of starting a new reef.
 import json { Json }
 import ./game { Game, Report, continues, recipe_limit }
-import ./lab { Mix, Pair, Season, Shelf, Treatment }
+import ./lab { Mix, Pair, Shelf, Treatment }
 import ./plan { Plan }
 import ./theory { Theory }
-import ./world { ReefNumber, Role }
+import ./world { Role }
 
 pub data Saved {
   game: Game,
@@ -15,32 +15,39 @@ pub data Saved {
 
 pub Saved is Json
 
-// The two moves that can't be undone say which reef they mean. Another tab may start a new one
-// while the player is being asked to confirm.
+// The two moves that can't be undone bring the save that the player was looking at, since another
+// tab may change it while they're being asked to confirm.
 pub type Move =
   | set_draft(Plan)
-  | run_season(ReefNumber, Season, Plan)
+  | run_season(seen: Saved)
   | name_role(Treatment, Role?)
   | name_sunny(Shelf?)
   | name_pair(Pair)
   | load(Treatment, is_loaded: Bool)
-  | treat_reef(ReefNumber, Report)
+  | treat_reef(seen: Saved)
 
-spec fn may_treat(game: Game, report: Report) -> Bool {
-  game.report is none and game.plans.size > 0 and report.recipe.size() <= recipe_limit
+// The save is no longer the one that the player saw.
+pub type Outdated {}
+
+spec fn may_treat(saved: Saved) -> Bool {
+  saved.game.report is none and saved.game.plans.size > 0 and saved.recipe.size() <= recipe_limit
 }
 
 pub fn Saved.play(edit self, move: Move) {
   claim continues(old @game, @game)
 
+  // A yes counts only for the save that it was about.
+  claim fails == (move is :run_season(seen) | :treat_reef(seen) and seen != old self)
+  claim if fails { identical(self, old self) }
+
   // Only running a season or treating the reef touches the game, and each does so when it may.
   spec was = old @game
   claim match move {
-    :run_season(reef, season, plan) if reef == was.world.number and was.next_season() == season => {
-      @game.plans == was.plans + [plan] and @game.report is none
+    :run_season(seen) if succeeds and was.next_season() is not none => {
+      @game.plans == was.plans + [seen.draft] and @game.report is none
     }
-    :treat_reef(reef, report) if reef == was.world.number and may_treat(was, report) => {
-      @game.plans == was.plans and @game.report == report
+    :treat_reef(seen) if succeeds and may_treat(seen) => {
+      @game.plans == was.plans and @game.report is not none
     }
     else => identical(@game, was)
   }
@@ -55,9 +62,12 @@ pub fn Saved.play(edit self, move: Move) {
   claim if old @recipe.size() <= recipe_limit { @recipe.size() <= recipe_limit }
 
   match move {
+    :run_season(seen) | :treat_reef(seen) if seen != self => fail Outdated {}
     :set_draft(plan) => @draft = plan
-    :run_season(reef, season, plan) => {
-      if reef == @game.world.number and @game.run_season(season, plan) { @draft = Plan {} }
+    :run_season(_) => {
+      if @game.next_season() is some(season) and @game.run_season(season, @draft) {
+        @draft = Plan {}
+      }
     }
     :name_role(treatment, role) => @theory.name(treatment, role)
     :name_sunny(shelf) => @theory.sunny = shelf
@@ -65,6 +75,6 @@ pub fn Saved.play(edit self, move: Move) {
     :load(treatment, is_loaded) => {
       if not is_loaded or @recipe.size() < recipe_limit { @recipe.set(treatment, is_loaded) }
     }
-    :treat_reef(reef, report) => if reef == @game.world.number { _ = @game.treat_reef(report) }
+    :treat_reef(_) => _ = @game.treat_reef(Report { theory: @theory, recipe: @recipe })
   }
 }

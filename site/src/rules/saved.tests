@@ -3,10 +3,11 @@ import ./plan { one_at_a_time }
 
 test "running a season empties the tanks, and a refused one leaves the next plan alone" {
   var saved = Saved { game: game_of(calm_world(), []), draft: one_at_a_time() }
-  saved.play(:run_season(1, 0, one_at_a_time()))
+  seen = copy saved
+  saved.play(:run_season(seen))
   expect saved.game.plans == [one_at_a_time()] and saved.draft == Plan {}
   saved.play(:set_draft(one_at_a_time()))
-  saved.play(:run_season(1, 0, Plan {}))
+  expect saved.play(:run_season(seen)) fails Outdated {}
   expect saved.game.plans == [one_at_a_time()] and saved.draft == one_at_a_time()
 }
 

@@ -3,8 +3,9 @@ import icons { Icon }
 import widgets/dialog
 import ../art/seascape { Seascape }
 import ../rules/debrief { percent_restored }
-import ../rules/game { Report, recipe_limit }
+import ../rules/game { recipe_limit }
 import ../rules/lab { Treatment, season_count }
+import ../rules/saved { Saved }
 import ../rules/world { untreated_color }
 import ../session
 import ./answers { Answers }
@@ -17,34 +18,33 @@ live treated_with = session.game.report?.recipe
 live color = @treated_with.map(recipe => @world.reef_color(recipe))
 live percent = @treated_with.map(recipe => percent_restored(@world, recipe)) else 0
 
-action treat_reef(report: Report) {
+action treat_reef(seen: Saved) {
   skip if running
 
-  reef = @world.number
   if await dialog.confirm(
     "Treat the reef?",
-    last_words(report),
+    last_words(seen),
     accept: "Yes, treat it",
     decline: "Not yet",
   ) {
-    session.treat_reef(reef, report)
+    session.treat_reef(seen)
     Window.scroll_into_view("masthead")
   }
 }
 
-fn last_words(report: Report) -> Text {
-  var text = if report.recipe.size() == 0 {
+fn last_words(seen: Saved) -> Text {
+  var text = if seen.recipe.size() == 0 {
     "The boat is empty."
   } else {
-    "The boat has {describe_mix(report.recipe)}."
+    "The boat has {describe_mix(seen.recipe)}."
   }
 
-  seasons_left = season_count - session.game.plans.size
+  seasons_left = season_count - seen.game.plans.size
   if seasons_left > 0 {
     text.add(" You still have {seasons_left.with_noun("season", "seasons")} to use.")
   }
 
-  open = report.theory.open_questions()
+  open = seen.theory.open_questions()
   if open > 0 {
     text.add(" You've left {open.with_noun("verdict", "verdicts")} open.")
   }
@@ -115,11 +115,7 @@ view Loading() {
           }
         </p>
       </hgroup>
-      <button
-        class="primary"
-        disabled={not @has_results}
-        on.click={treat_reef(Report { theory: session.theory, recipe: session.recipe })}
-      >
+      <button class="primary" disabled={not @has_results} on.click={treat_reef(session.saved)}>
         <Icon name={icons.sailboat}/>"Treat the reef"
       </button>
     </header>

@@ -4,7 +4,7 @@ import widgets/dialog
 import ../rules/arrange { Order, arrange }
 import ../rules/evidence { colors, compare }
 import ../rules/lab { Season, Treatment, season_count, tank_count }
-import ../rules/plan { Plan }
+import ../rules/saved { Saved }
 import ../rules/warnings { warnings }
 import ../screens
 import ../session
@@ -44,11 +44,10 @@ pub fn show_season(season: Season) {
   if screens.current != :tanks { screens.show(:tanks) }
 }
 
-action run_season(season: Season, plan: Plan) {
+action run_season(season: Season, seen: Saved) {
   skip if running
 
-  reef = session.game.world.number
-  headlines = warnings(plan).map(headline)
+  headlines = warnings(seen.draft).map(headline)
   if not headlines.is_empty() {
     title = "Run season {season + 1} despite {headlines.size.with_noun("warning", "warnings")}?"
     detail = "{headlines.join(" ")} A season can't be run again."
@@ -58,7 +57,7 @@ action run_season(season: Season, plan: Plan) {
   }
 
   show_season(season)
-  session.run_season(reef, season, plan)
+  session.run_season(seen)
   Window.scroll_into_view("rack")
 }
 
@@ -140,7 +139,7 @@ view Planner() {
   </p>
   <PairWeb plan={@plan} earlier={session.game.plans}/>
   <Warnings plan={@plan} earlier={session.game.plans}/>
-  <button class="primary" on.click={run_season(@season, @plan)}>
+  <button class="primary" on.click={run_season(@season, session.saved)}>
     <Icon name={icons.play}/>"Run season {@season + 1}"
   </button>
 }
