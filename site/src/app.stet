@@ -21,12 +21,16 @@ claim never uses Storage.set except [session.play, session.start_over]
 claim never uses session.start_over except [NewReefDialog]
 
 // In every season, a plan that has a warning is run only if the player insists.
-claim before session.run_season(seen) {
-  warnings(seen.draft).is_empty() or dialog.confirm returned true
+claim before session.play(move) {
+  if move is :run_season(seen) {
+    warnings(seen.draft).is_empty() or dialog.confirm returned true
+  }
 }
 
 // The game ends only if the player agrees.
-claim before session.treat_reef(_) { dialog.confirm returned true }
+claim before session.play(move) {
+  if move is :treat_reef(_) { dialog.confirm returned true }
+}
 
 view Page() {
   var is_starting_over = false
