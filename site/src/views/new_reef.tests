@@ -3,7 +3,7 @@ import test_tabs { BrowserTab, css, open_tab }
 import ../player {
   fill, give, mix_in, open_calm_reef, open_notebook, open_save, start_reef, treat_reef,
 }
-import ../rules/examples { calm_world }
+import ../rules/examples { calm_world, game_of, three_plans }
 import ../rules/game { Game }
 
 with test_tabs
@@ -122,4 +122,11 @@ test "a save that has ended without a season counts as damaged" {
   unplayed = json.encode(Game(calm_world())).cut_text(`,"plans"`).0
   tab = open_save(`{"game":` + unplayed + `,"report":{"theory":{},"recipe":{}}}}`)
   expect first_season(tab).size == 12
+}
+
+test "a save that has five treatments on the boat counts as damaged" {
+  game = json.encode(game_of(calm_world(), three_plans()))
+  tab = open_save(`{"game":` + game + `,"recipe":{"given":[true,true,true,true,true,false,false]}}`)
+  tab.click("Reef")
+  expect tab.count(css(".crate")) == 0 and tab.is_disabled("Treat the reef")
 }
