@@ -29,10 +29,6 @@ pub type Move =
 // The save is no longer the one that the player saw.
 pub type Outdated {}
 
-spec fn may_treat(saved: Saved) -> Bool {
-  saved.game.report is none and saved.game.plans.size > 0 and saved.recipe.size() <= recipe_limit
-}
-
 pub fn Saved.play(edit self, move: Move) {
   claim continues(old @game, @game)
 
@@ -46,7 +42,7 @@ pub fn Saved.play(edit self, move: Move) {
     :run_season(seen) if succeeds and was.next_season() is not none => {
       @game.plans == was.plans + [seen.draft] and @game.report is none
     }
-    :treat_reef(seen) if succeeds and may_treat(seen) => {
+    :treat_reef(_) if succeeds and was.report is none and was.plans.size > 0 => {
       @game.plans == was.plans and @game.report is not none
     }
     else => identical(@game, was)
@@ -59,7 +55,7 @@ pub fn Saved.play(edit self, move: Move) {
     or @game.report == Report { theory: old @theory, recipe: old @recipe }
 
   // The boat is never overloaded.
-  claim if old @recipe.size() <= recipe_limit { @recipe.size() <= recipe_limit }
+  claim @recipe.size() <= recipe_limit
 
   match move {
     :run_season(seen) | :treat_reef(seen) if seen != self => fail Outdated {}
