@@ -53,7 +53,7 @@ These are in site/src/app.stet, and cover every handler on the page, including a
 
 ## What's checked as the page runs
 
-- A save is read only if its numbers are in range and it keeps the limits on seasons and on the treated recipe. One that's edited by hand within those is believed.
+- A save is read only if its numbers are in range and it keeps the limits on seasons and on the boat. One that's edited by hand within those is believed.
 - No treatment on a reef has two roles. That's checked whenever a reef is made or loaded, and the proofs about roles rest on it. A test makes all 9,999.
 
 ## What's only tested

@@ -2,20 +2,15 @@
 import storage
 import extra/undo
 import widgets/toasts
-import ./rules/game { Game }
 import ./rules/lab { Pair, Shelf, Tank, Treatment }
 import ./rules/plan { Plan }
 import ./rules/saved { Move, Outdated, Saved }
-import ./rules/world { ReefNumber, Role, World }
+import ./rules/world { ReefNumber, Role }
 
 var first_reef = random_reef()
 var history = undo.History<Plan>.new()
 
-live store = storage.slot(
-  "twelve-tanks",
-  Saved { game: Game(World(@first_reef)) },
-  on.outside_change: @history.clear(),
-)
+live store = storage.slot("twelve-tanks", Saved(@first_reef), on.outside_change: @history.clear())
 
 pub live saved = @store.value
 pub live game = @saved.game
@@ -37,7 +32,7 @@ pub fn random_reef() -> ReefNumber { 1 + Random.below(9999) }
 
 pub fn start_over(number: ReefNumber) {
   @history.clear()
-  @store.set(Saved { game: Game(World(number)) })
+  @store.set(Saved(number))
 }
 
 // Every other change to what's saved comes through here, as app.stet claims.

@@ -4,16 +4,20 @@ import ./game { Game, Report, continues, recipe_limit }
 import ./lab { Mix, Pair, Shelf, Treatment }
 import ./plan { Plan }
 import ./theory { Theory }
-import ./world { Role }
+import ./world { ReefNumber, Role, World }
 
-pub data Saved {
-  game: Game,
-  draft: Plan = Plan {},
-  theory: Theory = Theory {},
-  recipe: Mix = Mix {},
+pub type Saved {
+  pub readonly game: Game,
+  pub readonly draft: Plan = Plan {},
+  pub readonly theory: Theory = Theory {},
+  pub readonly recipe: Mix = Mix {},
 }
+  // The boat is never overloaded.
+  claim @recipe.size() <= recipe_limit
 
 pub Saved is Json
+
+pub fn Saved.new(number: ReefNumber) -> Saved { Saved { game: Game(World(number)) } }
 
 // The two moves that can't be undone bring the save that the player was looking at, since another
 // tab may change it while they're being asked to confirm.
@@ -53,9 +57,6 @@ pub fn Saved.play(edit self, move: Move) {
   claim @game.plans == was.plans or @game.plans == was.plans + [old @draft]
   claim @game.report == was.report
     or @game.report == Report { theory: old @theory, recipe: old @recipe }
-
-  // The boat is never overloaded.
-  claim @recipe.size() <= recipe_limit
 
   match move {
     :run_season(seen) | :treat_reef(seen) if seen != self => fail Outdated {}
