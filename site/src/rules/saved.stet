@@ -33,6 +33,15 @@ pub type Move =
 // The save is no longer the one that the player saw.
 pub type Outdated {}
 
+spec fn verdict_after(move: Move, treatment: Treatment, before: Role?) -> Role? {
+  match move {
+    :name_role(named, role) if named == treatment => role
+    :name_pair(pair) if treatment == pair.first or treatment == pair.second => :partner
+    :name_pair(_) if before == :partner => none
+    else => before
+  }
+}
+
 pub fn Saved.play(edit self, move: Move) {
   claim continues(old @game, @game)
 
@@ -57,6 +66,25 @@ pub fn Saved.play(edit self, move: Move) {
   claim @game.plans == was.plans or @game.plans == was.plans + [old @draft]
   claim @game.report == was.report
     or @game.report == Report { theory: old @theory, recipe: old @recipe }
+
+  // Each move does what the player asked, and leaves the rest of their work alone.
+  claim @draft == match move {
+    :set_draft(plan) => plan
+    else => if @game.plans == was.plans { old @draft } else { Plan {} }
+  }
+
+  claim @theory.sunny == if move is :name_sunny(shelf) { shelf } else { old @theory.sunny }
+  claim every treatment: Treatment {
+    @theory.role_of(treatment) == verdict_after(move, treatment, (old @theory).role_of(treatment))
+  }
+
+  claim every treatment: Treatment {
+    @recipe.has(treatment) == match move {
+      :load(chosen, false) if chosen == treatment => false
+      :load(chosen, true) if chosen == treatment and old @recipe.size() < recipe_limit => true
+      else => (old @recipe).has(treatment)
+    }
+  }
 
   match move {
     :run_season(seen) | :treat_reef(seen) if seen != self => fail Outdated {}
