@@ -41,7 +41,7 @@ These are about the code in site/src/rules.
 - Only running a season or treating the reef changes the game. Each is accepted just when the rules allow it and the save is still the one that it was asked about. A season uses the plan that's in the tanks, and the reef gets the latest verdicts and recipe. No move overloads the boat.
 - Each move makes the change that was asked for, and leaves the rest of the plan, the verdicts and the boat alone. Running a season empties the plan, and naming a pair takes the place of the last one.
 - Rearranging a season's tanks puts them in the chosen order, and never changes, drops or repeats a result.
-- The planner's list calls two treatments, or a treatment and a shelf, identical when they're in just the same tanks, and only then. Its other warnings are never false alarms. That none of those is missing is only tested.
+- The planner's list calls two treatments, or a treatment and a shelf, identical when they're in just the same tanks, and only then. Its other warnings are never false alarms, and none of them is missing.
 - A tank's color is 25, plus its mix's effect, plus 10 on the sunny shelf, plus the luck of that tank and season, and is always from 0 to 100. How the luck is drawn is only tested.
 - A mix of treatments adds the same amount in every tank, in every season and on the reef. Each treatment does what its role says, whatever it's mixed with, and every reef has the promised number of each role.
 - No recipe beats the one that's called best, and that one fits on the boat. A reef counts as 100% restored only for a recipe that's as good.

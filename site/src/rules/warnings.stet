@@ -35,6 +35,22 @@ spec fn is_true_of(plan: Plan, warning: Warning) -> Bool {
   }
 }
 
+// A treatment that's in no tank or in every tank is warned of, unless it's identical to something.
+// Any other is named with each of its opposites that comes later in the list of factors.
+spec fn is_covered(plan: Plan, treatment: Treatment, found: [Warning]) -> Bool {
+  factor = Factor.treatment(treatment)
+  has_twin = any other in factors { other != factor and are_in_same_tanks(plan, factor, other) }
+  if is_true_of(plan, :unused(treatment)) {
+    has_twin or found.has(:unused(treatment))
+  } else if is_true_of(plan, :everywhere(treatment)) {
+    has_twin or found.has(:everywhere(treatment))
+  } else {
+    every other in factors[Int(treatment) + 1..] {
+      not is_true_of(plan, :opposite(factor, other)) or found.has(:opposite(factor, other))
+    }
+  }
+}
+
 pub fn warnings(plan: Plan) -> List<Warning> {
   // Two factors are called identical when they're in just the same tanks, and only then.
   claim every a in factors {
@@ -45,8 +61,9 @@ pub fn warnings(plan: Plan) -> List<Warning> {
     }
   }
 
-  // The other warnings are never false alarms.
+  // The other warnings are never false alarms, and none of them is missing.
   claim every warning in result { is_true_of(plan, warning) }
+  claim every treatment: Treatment { is_covered(plan, treatment, result) }
 
   var found = List<Warning>()
   for done, factor in factors {
@@ -90,21 +107,23 @@ pub fn are_opposite(plan: Plan, a: Factor, b: Factor) -> Bool {
 fn other_warnings(plan: Plan) -> List<Warning> {
   claim result.all(warning => warning is not :identical(_))
   claim every warning in result { is_true_of(plan, warning) }
+  claim every treatment: Treatment { is_covered(plan, treatment, result) }
 
-  var found = List<Warning>()
-  for treatment in Treatment.all {
-    factor = Factor.treatment(treatment)
-    has_twin = twins_of(plan, factor).size > 1
-    match plan.tanks_with(treatment) {
-      0 => if not has_twin { found.push(:unused(treatment)) }
-      12 => if not has_twin { found.push(:everywhere(treatment)) }
-      else => for other in factors[Int(treatment) + 1..] {
-        invariant every warning in found { is_true_of(plan, warning) }
+  Treatment.all.flat_map(treatment => warnings_about(plan, treatment))
+}
 
-        if are_opposite(plan, factor, other) { found.push(:opposite(factor, other)) }
-      }
-    }
+fn warnings_about(plan: Plan, treatment: Treatment) -> List<Warning> {
+  claim result.all(warning => warning is not :identical(_))
+  claim every warning in result { is_true_of(plan, warning) }
+  claim is_covered(plan, treatment, result)
+
+  factor = Factor.treatment(treatment)
+  has_twin = twins_of(plan, factor).size > 1
+  match plan.tanks_with(treatment) {
+    0 => if has_twin { [] } else { [:unused(treatment)] }
+    12 => if has_twin { [] } else { [:everywhere(treatment)] }
+    else => factors[Int(treatment) + 1..]
+      .filter(other => are_opposite(plan, factor, other))
+      .map(other => Warning.opposite(factor, other))
   }
-
-  found
 }
