@@ -43,7 +43,7 @@ These are about the code in site/src/rules.
 - Rearranging a season's tanks puts them in the chosen order, and never changes, drops or repeats a result.
 - The planner's list calls two treatments, or a treatment and a shelf, identical when they're in just the same tanks, and only then. Its other warnings are never false alarms, and none of them is missing.
 - A tank's color is 25, plus its mix's effect, plus 10 on the sunny shelf, plus the luck of that tank and season, and is always from 0 to 100. How the luck is drawn is only tested.
-- A mix of treatments adds the same amount in every tank, in every season and on the reef. Each treatment does what its role says, whatever it's mixed with, and every reef has the promised number of each role.
+- A mix of treatments adds the same amount in every tank, in every season and on the reef. Each treatment does what its role says, and by the same amount whatever it's mixed with, apart from its partner, and every reef has the promised number of each role.
 - No recipe beats the one that's called best, and that one fits on the boat. A reef counts as 100% restored only for a recipe that's as good.
 - The true theory gets all eight verdicts right, and no other does.
 

@@ -56,7 +56,11 @@ pub fn Mix.set(edit self, treatment: Treatment, is_given: Bool) {
 
 pub fn Mix.treatments(self) -> List<Treatment> { Treatment.all.filter(each => @has(each)) }
 
-pub fn Mix.size(self) -> Int { @given.count(is_given => is_given) }
+pub fn Mix.size(self) -> Int {
+  claim result == Treatment.all.count(treatment => @has(treatment))
+
+  @given.count(is_given => is_given)
+}
 
 // Anything that could explain why one tank differs from another.
 pub type Factor = treatment(Treatment) | shelf(Shelf)

@@ -154,6 +154,13 @@ pub proof fn roles_are_honest(world: World, without: Mix, added: Mix, treatment:
     :harms => change <= -10
     :inert => change == 0
   }
+
+  // The size is the one that the answers give, so the pair is the only interaction.
+  claim change == if world.role_of(treatment) == :partner {
+    if has_partner { world.pair_gain } else { 0 }
+  } else {
+    world.effect(Mix.of([treatment]))
+  }
 }
 
 // A mix adds just the same in every tank, in every season and on the reef.
