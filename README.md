@@ -38,6 +38,7 @@ These are about the code in site/src/rules.
 
 - A game has exactly one result for each tank in each season that has been run. Seasons are run once each, in order, and there are at most three.
 - No move changes a game's true effects, its luck or an earlier result. Once the reef is treated, no move changes the game at all.
+- A game hands over its answers just when the reef has been treated, and the compiler keeps the views from reading them any sooner. A view could still work them out again from the reef's number or the saved text, and that none does is only tested, on the page's text.
 - Only running a season or treating the reef changes the game. Each is accepted just when the rules allow it and the save is still the one that it was asked about. A season uses the plan that's in the tanks, and the reef gets the latest verdicts and recipe. No move overloads the boat.
 - Each move makes the change that was asked for, and leaves the rest of the plan, the verdicts and the boat alone. Running a season empties the plan, and naming a pair takes the place of the last one.
 - Rearranging a season's tanks puts them in the chosen order, and never changes, drops or repeats a result.

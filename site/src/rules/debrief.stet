@@ -1,7 +1,7 @@
 // Compares the player's report with the truth, and finds what their design had to do with it.
 import ./evidence { tangled_with }
 import ./game { Game, Trial }
-import ./lab { Factor, Mix, Treatment, factors, shelf_of, treatment_count }
+import ./lab { Factor, Mix, Pair, Treatment, factors, shelf_of, treatment_count }
 import ./plan { can_test }
 import ./theory { Theory }
 import ./world { World, sun_gain }
@@ -40,14 +40,14 @@ pub type Lesson =
   | flattered(Treatment, points: F64)
   | sun_balanced
 
-pub fn lessons(game: Game) -> List<Lesson> {
+pub fn lessons(world: World, game: Game) -> List<Lesson> {
   trials = game.trials()
   (compared, constant) = (
     Treatment.all.filter(treatment => is_compared(trials, treatment)),
     Treatment.all.filter(treatment => not is_compared(trials, treatment)),
   )
 
-  var found: List<Lesson> = [pair_lesson(game)]
+  var found: List<Lesson> = [pair_lesson(world.pair, game)]
   if not constant.is_empty() { found.push(:never_compared(constant)) }
   for treatment in compared {
     others = tangled_with(trials, :treatment(treatment))
@@ -55,8 +55,8 @@ pub fn lessons(game: Game) -> List<Lesson> {
     if group.size > 1 and not found.has(:tangled(group)) { found.push(:tangled(group)) }
   }
 
-  if compared.max_by(treatment => sun_bias(game, treatment).abs().ordered_bits()) is some(worst) {
-    bias = sun_bias(game, worst)
+  biases = compared.map(treatment => (treatment, sun_bias(world, trials, treatment)))
+  if biases.max_by(((_, bias)) => bias.abs().ordered_bits()) is some((worst, bias)) {
     found.push(if bias.abs() >= noticeable { :flattered(worst, bias) } else { :sun_balanced })
   }
 
@@ -67,19 +67,19 @@ fn is_compared(trials: [Trial], treatment: Treatment) -> Bool {
   0 < trials.count(trial => trial.mix.has(treatment)) < trials.size
 }
 
-fn pair_lesson(game: Game) -> Lesson {
-  pair = game.world.pair
+fn pair_lesson(pair: Pair, game: Game) -> Lesson {
   together = game.trials().count(trial => trial.mix.has(pair.first) and trial.mix.has(pair.second))
   if together == 0 { return :pair_never_met }
   if can_test(game.plans, pair) { :pair_tested(together) } else { :pair_incomplete }
 }
 
 // How much of the difference that the notebook showed for this treatment was really sunshine.
-fn sun_bias(game: Game, treatment: Treatment) -> F64 {
-  F64(sun_gain) * (sunny_share(game, treatment, true) - sunny_share(game, treatment, false))
+fn sun_bias(world: World, trials: [Trial], treatment: Treatment) -> F64 {
+  having = trials.filter(trial => trial.mix.has(treatment))
+  lacking = trials.filter(trial => not trial.mix.has(treatment))
+  F64(sun_gain) * (sunny_share(world, having) - sunny_share(world, lacking))
 }
 
-fn sunny_share(game: Game, treatment: Treatment, is_given: Bool) -> F64 {
-  side = game.trials().filter(trial => trial.mix.has(treatment) == is_given)
-  F64(side.count(trial => shelf_of(trial.tank) == game.world.sunny)) / F64(side.size)
+fn sunny_share(world: World, side: [Trial]) -> F64 {
+  F64(side.count(trial => shelf_of(trial.tank) == world.sunny)) / F64(side.size)
 }

@@ -3,7 +3,9 @@ import ./examples { calm_world, game_of, plan_of, true_theory }
 import ./plan { Plan, one_at_a_time, scattered }
 import ./world { ReefNumber, Role }
 
-fn lessons_from(plans: [Plan]) -> List<Lesson> { lessons(game_of(calm_world(), plans)) }
+fn lessons_from(plans: [Plan]) -> List<Lesson> {
+  lessons(calm_world(), game_of(calm_world(), plans))
+}
 
 test "a verdict counts only if it's given and right" {
   var theory = true_theory(calm_world())

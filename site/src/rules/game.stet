@@ -3,7 +3,7 @@ import json { Json }
 import ./lab { Factor, Mix, Season, Tank, season_count, tank_count }
 import ./plan { Plan }
 import ./theory { Theory }
-import ./world { World }
+import ./world { ReefNumber, World }
 
 // The boat has room for this many treatments.
 pub const recipe_limit = 4
@@ -17,7 +17,8 @@ pub data Report { theory: Theory, recipe: Mix }
 
 // Results aren't stored. They follow from the world and the plans, and neither of those changes.
 pub type Game {
-  pub readonly world: World,
+  // This is private, so that no view can draw from it by mistake while the game is on.
+  world: World,
   pub readonly plans: List<Plan> = [],
   pub readonly report: Report? = none,
 }
@@ -41,6 +42,18 @@ pub fn Game.new(world: World) -> Game {
   claim identical(result.world, world) and result.plans.is_empty() and result.report is none
 
   Game { world }
+}
+
+pub fn Game.reef_number(self) -> ReefNumber { @world.number }
+
+pub fn Game.answers(self) -> World? {
+  // The truth is told once the reef has been treated, and no sooner.
+  claim match result {
+    none => @report is none
+    some(world) => @report is not none and identical(world, @world)
+  }
+
+  if @report is none { none } else { @world }
 }
 
 // This is none once there's no season left to run.

@@ -156,11 +156,12 @@ pub proof fn roles_are_honest(world: World, without: Mix, added: Mix, treatment:
   }
 
   // The size is the one that the answers give, so the pair is the only interaction.
-  claim change == if world.role_of(treatment) == :partner {
-    if has_partner { world.pair_gain } else { 0 }
-  } else {
-    world.effect(Mix.of([treatment]))
-  }
+  claim change
+    == if world.role_of(treatment) == :partner {
+      if has_partner { world.pair_gain } else { 0 }
+    } else {
+      world.effect(Mix.of([treatment]))
+    }
 }
 
 // A mix adds just the same in every tank, in every season and on the reef.

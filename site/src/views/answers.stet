@@ -8,12 +8,10 @@ import ../rules/world { World, sun_gain }
 import ./marks { Mark }
 import ./wording { factor_name, join_with_and, signed, whole }
 
-pub view Answers(game: Game, theory: Theory, children: view()) {
-  live world = game.world
-
+pub view Answers(world: World, game: Game, theory: Theory, children: view()) {
   <section class="panel answers">
     <header>
-      <h2>"You got {right_verdicts(@world, theory)} of {verdict_count} verdicts right"</h2>
+      <h2>"You got {right_verdicts(world, theory)} of {verdict_count} verdicts right"</h2>
       children()
     </header>
     <ul class="cards">
@@ -21,24 +19,24 @@ pub view Answers(game: Game, theory: Theory, children: view()) {
         <li class={treatment.name}>
           <b><Mark treatment={treatment}/>{treatment.label}</b>
           <Truth
-            answer={@world.role_of(treatment).label}
-            size={true_size(@world, treatment)}
+            answer={world.role_of(treatment).label}
+            size={true_size(world, treatment)}
             guess={theory.role_of(treatment)?.label}
           />
         </li>
       }
       <li class="sun">
         <b><span class="mark"><Icon name={icons.sun}/></span>"Sunny shelf"</b>
-        <Truth answer={@world.sunny.label} size="+{sun_gain}" guess={theory.sunny?.label}/>
+        <Truth answer={world.sunny.label} size="+{sun_gain}" guess={theory.sunny?.label}/>
       </li>
     </ul>
     <h3>"What your design did"</h3>
     <ul class="lessons">
-      for at, lesson in lessons(game) key at {
+      for at, lesson in lessons(world, game) key at {
         is_praise = lesson is :pair_tested(_) | :sun_balanced
         <li class.right={is_praise}>
           <Icon name={if is_praise { icons.circle_check } else { icons.lightbulb }}/>
-          <span>{explain(lesson, @world)}</span>
+          <span>{explain(lesson, world)}</span>
         </li>
       }
     </ul>

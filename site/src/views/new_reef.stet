@@ -23,7 +23,7 @@ pub view NewReefDialog(on.close) {
     <form on.submit={start()}>
       <h2>"Start a new reef"</h2>
       <p>
-        "You're on reef {session.game.world.number}. "
+        "You're on reef {session.game.reef_number()}. "
         if not session.is_over { "Your work on it will be lost." }
       </p>
       <label>

@@ -13,10 +13,9 @@ import ./marks { Mark, describe_mix, icon_of }
 import ./naming { RolePicker, SunnyPicker }
 import ./tanks
 
-live world = session.game.world
-live treated_with = session.game.report?.recipe
-live color = @treated_with.map(recipe => @world.reef_color(recipe))
-live percent = @treated_with.map(recipe => percent_restored(@world, recipe)) else 0
+live answers = session.game.answers()
+live color = @answers?.reef_color(session.recipe)
+live percent = @answers.map(world => percent_restored(world, session.recipe)) else 0
 
 action treat_reef(seen: Saved) {
   skip if running
@@ -64,19 +63,19 @@ pub view ReefScreen(on.play_again) {
         }
       </Seascape>
       <hgroup role="status">
-        if @color is some(color) {
+        if @answers is some(world) and @color is some(color) {
           <h2>{headline(@percent)}</h2>
           <p>
-            "Its color went from {untreated_color} to {color}. The best recipe gives {@world.reef_color(@world.best_recipe())}."
+            "Its color went from {untreated_color} to {color}. The best recipe gives {world.reef_color(world.best_recipe())}."
           </p>
         } else {
-          <h2>"Reef {@world.number} is waiting"</h2>
+          <h2>"Reef {session.game.reef_number()} is waiting"</h2>
           <p>"You can treat it only once. There's no sunny shelf out here."</p>
         }
       </hgroup>
     </div>
-    if session.is_over {
-      <Answers game={session.game} theory={session.theory}>
+    if @answers is some(world) {
+      <Answers world={world} game={session.game} theory={session.theory}>
         <div class="row tools">
           <button on.click={tanks.show_season(0)}>"See your tanks in the sun"</button>
           <button class="primary" on.click={on.play_again()}>"Try another reef"</button>

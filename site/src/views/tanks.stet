@@ -76,7 +76,7 @@ pub view TanksScreen() {
         results={arrange(@results, @order, @held)}
         held={@held}
         is_by_shelf={@is_planning or @order == :shelf}
-        sunny={if session.is_over { session.game.world.sunny } else { none }}
+        sunny={session.game.answers()?.sunny}
         on.press={session.toggle(value, @held)}
       />
     </section>
