@@ -130,3 +130,10 @@ test "a save that has five treatments on the boat counts as damaged" {
   tab.click("Reef")
   expect tab.count(css(".crate")) == 0 and tab.is_disabled("Treat the reef")
 }
+
+test "pressing Enter twice on New reef doesn't erase the game" {
+  tab = open_notebook()
+  tab.press_in("New reef", "enter")
+  tab.press("enter")
+  expect tab.has_text(css("dialog"), "You're on reef 1.")
+}
