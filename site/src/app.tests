@@ -71,3 +71,15 @@ test "the game can be played in a browser that won't save it" {
   tab.click("Season 1")
   expect tab.texts(css(".score")).join(" ") == "25 41 25 13 35 45 35 35 25 25 25 25"
 }
+
+test "no one key, pressed as a dialog opens, takes a step that can't be undone" {
+  (screen, button) =
+    each(("Tanks", "Run season 2"), ("Reef", "Treat the reef"), ("Reef", "New reef"))
+  tab = open_notebook()
+  tab.click(screen)
+  before = tab.stored(:local, "twelve-tanks")
+  tab.press_in(button, "enter")
+  expect tab.count(css("dialog")) == 1
+  tab.press(each("enter", "space", "escape"))
+  expect tab.stored(:local, "twelve-tanks") == before
+}
