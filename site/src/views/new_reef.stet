@@ -21,7 +21,8 @@ pub view NewReefDialog(on.close) {
 
   <dialog.Dialog aria-label="Start a new reef" on.close={on.close()}>
     <form on.submit={start()}>
-      <h2>"Start a new reef"</h2>
+      // If the field had the focus, a second Enter on New reef would erase the game.
+      <h2 tabindex="-1" autofocus>"Start a new reef"</h2>
       <p>
         "You're on reef {session.game.reef_number()}. "
         if not session.is_over { "Your work on it will be lost." }

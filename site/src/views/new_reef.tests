@@ -137,3 +137,10 @@ test "pressing Enter twice on New reef doesn't erase the game" {
   tab.press("enter")
   expect tab.has_text(css("dialog"), "You're on reef 1.")
 }
+
+test "a reef can be chosen from the keyboard" {
+  tab = open_notebook()
+  tab.press_in("New reef", "enter")
+  for key in ["tab", "3", "1", "4", "enter"] { tab.press(key) }
+  expect reef_title(tab) == ["Reef 314 is waiting"]
+}
