@@ -1,7 +1,7 @@
 import json
 import test_tabs { BrowserTab, css, open_tab }
 import ../player {
-  fill, give, mix_in, open_calm_reef, open_notebook, open_save, start_reef, treat_reef,
+  fill, give, mix_in, open_calm_reef, open_game, open_notebook, open_save, start_reef, treat_reef,
 }
 import ../rules/examples { calm_world, game_of, three_plans }
 import ../rules/game { Game }
@@ -143,4 +143,11 @@ test "a reef can be chosen from the keyboard" {
   tab.press_in("New reef", "enter")
   for key in ["tab", "3", "1", "4", "enter"] { tab.press(key) }
   expect reef_title(tab) == ["Reef 314 is waiting"]
+}
+
+test "New reef warns that the game will be lost, at every stage of it" {
+  tab = open_game(game_of(calm_world(), three_plans()[..each(1, 3)]))
+  if each(false, true) { treat_reef(tab, "Chill") }
+  tab.click("New reef")
+  expect tab.has_text(css("dialog"), "You're on reef 1. Your work on it will be lost.")
 }
