@@ -23,10 +23,7 @@ pub view NewReefDialog(on.close) {
     <form on.submit={start()}>
       // If the field had the focus, a second Enter on New reef would erase the game.
       <h2 tabindex="-1" autofocus>"Start a new reef"</h2>
-      <p>
-        "You're on reef {session.game.reef_number()}. "
-        if not session.is_over { "Your work on it will be lost." }
-      </p>
+      <p>"You're on reef {session.game.reef_number()}. Your work on it will be lost."</p>
       <label>
         "Reef number"
         <input
