@@ -151,3 +151,13 @@ test "New reef warns that the game will be lost, at every stage of it" {
   tab.click("New reef")
   expect tab.has_text(css("dialog"), "You're on reef 1. Your work on it will be lost.")
 }
+
+fn says_save_is_damaged(tab: BrowserTab) -> Bool {
+  tab.is_visible(
+    "Your saved game couldn't be read, so this is a new reef. It's saved from your first move."
+  )
+}
+
+test "the player is told when a damaged save has given way to a new game" {
+  expect says_save_is_damaged(open_save(`{"game":{"world":7}}`))
+}
