@@ -161,3 +161,27 @@ fn says_save_is_damaged(tab: BrowserTab) -> Bool {
 test "the player is told when a damaged save has given way to a new game" {
   expect says_save_is_damaged(open_save(`{"game":{"world":7}}`))
 }
+
+test "whatever the damage, the player is told, and the text is kept, until they move" {
+  good = `{"game":` + json.encode(game_of(calm_world(), three_plans()[..1])) + "}"
+  damaged = each(
+    "",
+    good.first_bytes(good.size / 2),
+    good.replace(`"number":1,`, `"number":0,`),
+    good.replace(`"mild":"chill"`, `"mild":"current"`),
+    good.replace(`"middle"`, `"attic"`),
+  )
+
+  tab = open_save(good)
+  expect not says_save_is_damaged(tab)
+  tab.store(:local, "twelve-tanks", damaged)
+  expect says_save_is_damaged(tab)
+  tab.reload()
+  expect says_save_is_damaged(tab) and tab.stored(:local, "twelve-tanks") == damaged
+
+  give(tab, "Chill", "A1")
+  expect not says_save_is_damaged(tab)
+  title = reef_title(tab)
+  tab.reload()
+  expect reef_title(tab) == title
+}
