@@ -29,7 +29,7 @@ Where the brief is silent, these were chosen:
 - Treatments that are in no tank count as identical, so an empty plan has a warning. The planner also warns of exact opposites, and of a treatment that's in every tank or none, unless it's already named as identical to another. A plan with warnings can still be run, once you confirm it.
 - The reef can be treated after any season. That ends the game.
 - All of a browser's tabs play one game. If one tab changes anything while a second is asking to run a season or treat the reef, a yes there does nothing, and says so.
-- A save that can't be read gives way to a new game, which is kept from its first move.
+- A save that can't be read gives way to a new game, and the page says so. The new game is kept from its first move, and until then the old text is left as it is.
 - The notebook's ± is two standard errors. With few tanks, that's narrower than a 95% interval.
 
 ## What's proved

@@ -54,6 +54,7 @@ body {
 .panel > header { display: flex; flex-wrap: wrap; gap: 0.5rem 1rem; align-items: center; justify-content: space-between }
 .panel h2 { font-size: 1.35rem }
 .hint { color: var(--muted-foreground); font-size: 0.85rem }
+.damaged { margin-bottom: 1rem }
 .tools { --gap: 0.4rem }
 
 /* There's a card for each treatment, and one for the sunny shelf. */

@@ -59,6 +59,11 @@ view Page() {
       </div>
     </header>
     <main>
+      if session.is_damaged {
+        <p class="alert warning damaged" role="alert">
+          "Your saved game couldn't be read, so this is a new reef. It's saved from your first move."
+        </p>
+      }
       <tabs.Panel id="screens">
         match screens.current {
           :tanks => <TanksScreen/>

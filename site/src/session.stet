@@ -16,6 +16,7 @@ pub live saved = @store.value
 pub live game = @saved.game
 pub live trials = @game.trials()
 pub live draft = @saved.draft
+pub live is_damaged = @store.is_unreadable
 pub live can_undo = @history.can_undo()
 
 // Once the reef has been treated, these are the ones that were handed in.
