@@ -1,6 +1,9 @@
+import random
 import test_tabs { css }
 import ../player { name_all, open_game, open_notebook, style_number }
 import ../rules/examples { calm_world, game_of, plan_of }
+import ../rules/plan { scattered }
+import ../rules/world { World }
 
 with test_tabs
 
@@ -59,4 +62,13 @@ test "a tile lies under one treatment and beside the other, and corals match the
   expect style_number(tab, ".tile:not(.untested)", "--column") == 1.0
   expect style_number(tab, ".tile:not(.untested)", "--row") == 3.0
   expect style_number(tab, ".corner:last-child .coral", "--life") == (47.0 - 14.0) / 64.0
+}
+
+test "the pair with the largest bonus is shown first, even if another is less than a point behind" {
+  var rng = random.new(77)
+  tab = open_game(game_of(World(77), List.filled_by(2, _ => scattered(edit rng))))
+  tab.click("Notebook")
+  tab.click("In pairs")
+  expect tab.texts(css(".tile")).filter_map(bonus => bonus.to_int()).max() == 18
+  expect tab.texts(css(".tile[aria-pressed=true]")) == ["+18"]
 }
