@@ -35,7 +35,7 @@ pub view Teamwork(readings: List<Reading>) {
   </div>
 }
 
-fn rank(square: Square) -> Int { square.bonus()?.to_int_clamped() else Int.min_value() }
+fn rank(square: Square) -> u64 { square.bonus()?.ordered_bits() else 0 }
 
 view Tile(pair: Pair, bonus: F64?, ...button) {
   live text = bonus.map(signed) else "?"
