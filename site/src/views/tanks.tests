@@ -125,3 +125,13 @@ test "a double click on Run uses one season, and stays to watch it" {
   tab.double_click("Run season 1")
   expect tab.is_visible("Season 1 is in") and tab.is_disabled("Season 3")
 }
+
+test "in a narrow window, the tray doesn't hide a tank that has the keyboard's focus" {
+  tab = open_calm_reef()
+  tab.resize(360, 640)
+  tab.focus("Tank B1")
+  tab.scroll_by(css("html"), 0.0, tab.bounding_box("Tank A4").y)
+  tab.press("shift+tab")
+  expect tab.is_focused("Tank A4")
+  expect not tab.bounding_box("Tank A4").overlaps(tab.bounding_box(css(".tray")))
+}
