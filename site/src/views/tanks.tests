@@ -135,3 +135,17 @@ test "in a narrow window, the tray doesn't hide a tank that has the keyboard's f
   expect tab.is_focused("Tank A4")
   expect not tab.bounding_box("Tank A4").overlaps(tab.bounding_box(css(".tray")))
 }
+
+test "at each size where the tray sticks, the keyboard brings any control out from under it" {
+  set_time_limit(120s)
+  (width, height) = each((360, 400), (683, 384), (1000, 400))
+  tab = open_calm_reef()
+  tab.resize(width, height)
+  for control in ["Season 1", "Scatter Shade", "Fill", "Tank A1", "Tank B4", "Tank C3"] {
+    tab.press_in(control, "tab")
+    tab.scroll_by(css("html"), 0.0, tab.bounding_box(control).y)
+    tab.press("shift+tab")
+    expect tab.is_focused(control)
+    expect not tab.bounding_box(control).overlaps(tab.bounding_box(css(".tray")))
+  }
+}
