@@ -58,11 +58,13 @@
 
   .tray button { grid-template-columns: minmax(0, 1fr); justify-items: center; padding: 0.45rem 0 }
   .tray :global(.mark) { grid-row: auto }
+
+  /* Whatever is scrolled into view, as by the keyboard's focus, has to clear the tray. */
+  .tanks, .bench > :not(.tray) :global(button) { scroll-margin-top: 6.5rem }
 }
 
 @media (width < 50rem) {
   .bench { grid-template-columns: minmax(0, 1fr) }
   .tray b { font-size: min(0.8rem, 2.5vw); font-weight: 500 }
   .tray small span { display: none }
-  .tanks { scroll-margin-top: 5.5rem }
 }
