@@ -36,3 +36,19 @@ test "all three seasons are listed at once" {
   lines = tab.downloads()[0].text().lines()
   expect lines.size == 37 and lines[30] == "3,B2,middle,0,0,0,0,0,1,0,45"
 }
+
+test "with the theory subtracted, the logbook tells which tanks it misses, and by how much" {
+  tab = open_notebook()
+  tab.type("Verdict on Current", "Helps alone")
+  tab.type("Verdict on Chill", "Helps alone")
+  tab.type("Verdict on Plankton", "Harms")
+  tab.click("Subtract my theory")
+  tab.click("Logbook")
+
+  // The six tanks that have none of those three average 28.7, since A1 has the pair.
+  expect tab.texts(css(".leftover")).join(" ") == "+18 −4 −4 −4 0 0 0 0 0 0 −4 −4"
+  tab.click("Leftover")
+  expect tab.texts(css("tbody tr")).last() == "1 A1 47 +18 Shade, Snails"
+  tab.click("Subtract my theory")
+  expect tab.count(css(".leftover")) == 0 and tab.count(css("tbody tr")) == 12
+}

@@ -1,4 +1,4 @@
-import test_tabs { BrowserTab, css }
+import test_tabs { BrowserTab, css, wait }
 import ../player { name_all, open_game, open_notebook }
 import ../rules/examples { calm_world, game_of, three_plans }
 
@@ -69,4 +69,12 @@ test "a partial theory's dots show its predictions and its leftovers" {
 
   // The top shelf averages 30.5, so its leftover is 3, on an axis from −20 to 20.
   expect tab.attribute(css("#strip-top .having .mean"), "x1") == "57.5%"
+}
+
+test "the keyboard's focus brings up the tip for Subtract my theory" {
+  tab = open_notebook()
+  tab.press_in("One by one", "tab")
+  expect tab.is_focused("Subtract my theory")
+  wait(1s)
+  expect tab.is_visible("Take away the effects that you've named, to see what they were hiding")
 }
