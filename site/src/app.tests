@@ -83,3 +83,13 @@ test "no one key, pressed as a dialog opens, takes a step that can't be undone" 
   tab.press(each("enter", "space", "escape"))
   expect tab.stored(:local, "twelve-tanks") == before
 }
+
+// A dot's tip is let off, since the logbook has a row for each dot.
+test "on every screen, each tip is on something that the keyboard can reach" {
+  tab = open_notebook()
+  for place in ["One by one", "In pairs", "Logbook", "Tanks", "Season 1", "Reef"] {
+    tab.click(place)
+    tipped_labels = tab.count(css("label[data-tip] > input[data-tip]"))
+    expect tab.count(css("[data-tip]:not(button, input, .plot circle)")) == tipped_labels
+  }
+}
