@@ -42,7 +42,9 @@ test "every screen fits a phone" {
   set_time_limit(120s)
   tab = open_notebook()
   tab.resize(360, 740)
-  for place in ["One by one", "In pairs", "Logbook", "Tanks", "Season 1", "Reef"] {
+  for place in [
+    "One by one", "In pairs", "Logbook", "Subtract my theory", "Tanks", "Season 1", "Reef",
+  ] {
     tab.click(place)
     expect not tab.overflows_horizontally(css("html"))
   }

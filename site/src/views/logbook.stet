@@ -4,24 +4,37 @@ import fields
 import icons { Icon }
 import extra/data_table
 import ../art/coral { vividness }
+import ../rules/evidence { Reading }
 import ../rules/game { Trial }
 import ../rules/lab { Mix, Treatment, season_count, shelf_of, tank_count, tank_label }
 import ./marks { MixMarks, describe_mix }
+import ./wording { signed }
 
-data Row { season: Int, tank: Text, treatments: Text, color: Int, mix: List<Treatment> }
+data Row {
+  season: Int,
+  tank: Text,
+  treatments: Text,
+  color: Int,
+  leftover: F64,
+  mix: List<Treatment>,
+}
+
 Row is fields.Fields
 
-fn row_for(trial: Trial) -> Row {
+fn row_for(leftover: Reading) -> Row {
+  trial = leftover.trial
   Row {
     season: trial.season + 1,
     tank: tank_label(trial.tank),
     treatments: describe_mix(trial.mix),
     color: trial.color,
+    leftover: leftover.value,
     mix: trial.mix.treatments(),
   }
 }
 
-pub view Logbook(trials: List<Trial>) {
+// `leftovers` has every result, with the part of it that the player's theory leaves unexplained.
+pub view Logbook(leftovers: List<Reading>, shows_leftovers: Bool) {
   // One page holds every result.
   var query = data_table.Query { page_size: season_count * tank_count }
 
@@ -29,11 +42,12 @@ pub view Logbook(trials: List<Trial>) {
     data_table.column("season", "Season"),
     data_table.column("tank", "Tank"),
     data_table.column("color", "Color"),
+    data_table.column("leftover", "Leftover"),
     data_table.column("treatments", "Treatments"),
-  ]
+  ].filter(column => shows_leftovers or column.field != "leftover")
 
   live table = data_table.table(
-    trials.map(row_for),
+    leftovers.map(row_for),
     row => "{row.season} {row.tank}",
     @columns,
     @query,
@@ -53,6 +67,7 @@ pub view Logbook(trials: List<Trial>) {
           <MixMarks mix={Mix.of(row.mix)}/><span class="names">{row.treatments}</span>
         </span>
         "color" => <span class="swatch" style.--life={vividness(F64(row.color))}>{row.color}</span>
+        "leftover" => <span class="leftover">{signed(row.leftover)}</span>
         else => "{@table.cell_text(row, field)}"
       }
     }

@@ -57,11 +57,10 @@ view Findings() {
       >
         view label(section) { {section.label} }
       </tabs.Tabs>
-      if @section == :logbook {
-        <DownloadButton trials={session.trials}/>
-      } else {
+      <div class="row">
+        if @section == :logbook { <DownloadButton trials={session.trials}/> }
         <LeftoverSwitch is_on={edit @shows_leftovers}/>
-      }
+      </div>
     </header>
     <tabs.Panel id="sections">
       match @section {
@@ -71,7 +70,7 @@ view Findings() {
             if @shows_leftovers { evened_out(session.theory, session.trials) } else { @readings }
           }
         />
-        :logbook => <Logbook trials={session.trials}/>
+        :logbook => <Logbook leftovers={@fitted.leftovers} shows_leftovers={@shows_leftovers}/>
       }
     </tabs.Panel>
     <p class="hint">{caption(@section)}</p>
@@ -85,8 +84,10 @@ table caption(section: Section) -> Str {
 }
 
 view LeftoverSwitch(edit is_on: Bool) {
-  <label data-tip="Take away the effects that you've named, to see what they were hiding">
-    <input type="checkbox" role="switch" checked={edit @is_on}/>
+  tip = "Take away the effects that you've named, to see what they were hiding"
+
+  <label data-tip={tip}>
+    <input type="checkbox" role="switch" data-tip={tip} checked={edit @is_on}/>
     "Subtract my theory"
   </label>
 }
