@@ -15,6 +15,14 @@ It's written in Stet, whose pages are experimental. It has been tried only in Ch
     stet prove
     stet release        # writes the site to site/dist
 
+## Open questions
+
+- **May a player start the same reef again?** Today they may, even after seeing the answers, and the luck is the same. So running a season with two plans shows the exact effects. The answers can also be read from the saved game, or changed there. Refusing a repeat would stop only the honest, and an exam would need a server.
+- **Should New reef be undoable?** Today it warns, and then the old game is gone. The last game could be kept to go back to.
+- **Should the notebook's ± be a 95% interval?** Today it's two standard errors. A treatment that does nothing falls outside it 8% of the time after one scattered season, and 7% after three. Student's t would bring that nearer to 5%, and would be harder to check by hand.
+- **Should a save that can't be read be replaced at once?** Today it's left until the first move, so that a version of the page that can read it still may. The price is that a reload before then deals another reef.
+- **Does it matter that two tabs can lose a move?** If they save within a few milliseconds, one move can be lost, even a season. That's quicker than a person can change tabs. Ruling it out would take a new way of saving.
+
 ## The rules
 
 - Each tank gives exactly one result per season, and rearranging the display never rerolls it.
@@ -30,7 +38,8 @@ Where the brief is silent, these were chosen:
 - The reef can be treated after any season. That ends the game.
 - All of a browser's tabs play one game. If one tab changes anything while a second is asking to run a season or treat the reef, a yes there does nothing, and says so.
 - A save that can't be read gives way to a new game, and the page says so. The new game is kept from its first move, and until then the old text is left as it is.
-- The notebook's ± is two standard errors. With few tanks, that's narrower than a 95% interval.
+- Starting a new reef erases the last game, even a finished one, and its dialog says so.
+- With the theory subtracted, the logbook has each result's leftover too. The CSV has only the results.
 
 ## What's proved
 
@@ -50,8 +59,8 @@ These are about the code in site/src/rules.
 
 These are in site/src/app.stet, and cover every handler on the page, including any that's added later. They rest on Stet's experimental model of a page.
 
-- While there is a save that can be read, only the New reef dialog can start another game. Every other save goes through `session.play`. That has one line, which applies a move to the saved game, and the line itself is only tested.
-- In every season, a plan that has a warning is run only after a yes, and the reef is treated only after one. What the question says is only tested.
+- While there is a save that can be read, only the New reef dialog can start another game. Every other save goes through `session.play`. That applies a move to the saved game, and that it does nothing else to the save is only tested.
+- In every season, a plan that has a warning is run only after a yes, and the reef is treated only after one. Which question was asked, and what it says, is only tested.
 
 ## What's checked as the page runs
 
@@ -64,7 +73,9 @@ These are in site/src/app.stet, and cover every handler on the page, including a
 - That a number always gives the same reef. A fingerprint pins all 9,999, and reef 314's 36 results are read from the page. If one of those tests fails, teachers' answers have become wrong, so mend the code and not the test.
 - That each of a game's 36 results has luck, which over all the reefs is even-handed, as large as the page says and uncorrelated with the others'.
 - That the page's text gives away no answer until the reef is treated. Two reefs that have different answers and the same results read just the same.
-- Saving, reloading, undo, and two tabs that play the same game. A browser has no lock on its storage, so if two tabs save within a few milliseconds, one move can be lost.
+- Saving, reloading, undo, and two tabs that play the same game.
+- That New reef starts a game only when its form is sent, and that no one key in a dialog that has just opened does what can't be undone.
+- That the keyboard reaches each control's tip, and that the tray doesn't hide the focus.
 - The notebook's averages and fits, a score short of full marks, and the lessons at the end.
 - That the game teaches what it means to. On 40 reefs, the theory that fits best is the true one on at least 38 after three scattered seasons, and on at most 8 after three seasons of one treatment at a time.
 
