@@ -47,13 +47,13 @@ These are about the code in site/src/rules.
 
 - A game has exactly one result for each tank in each season that has been run. Seasons are run once each, in order, and there are at most three.
 - No move changes a game's true effects, its luck or an earlier result. Once the reef is treated, no move changes the game at all.
-- A game hands over its answers just when the reef has been treated, and the compiler keeps the views from reading them any sooner. A view could still work them out again from the reef's number or the saved text, and that none does is only tested, on the page's text.
+- A game hands over its answers just when the reef has been treated, and the compiler keeps the views from reading them any sooner. A view could still work them out on purpose, as from the reef's number, and that none does is only tested, on the page's text.
 - Only running a season or treating the reef changes the game. Each is accepted just when the rules allow it and the save is still the one that it was asked about. A season uses the plan that's in the tanks, and the reef gets the latest verdicts and recipe. No move overloads the boat.
 - Each move makes the change that was asked for, and leaves the rest of the plan, the verdicts and the boat alone. Running a season empties the plan, and naming a pair takes the place of the last one.
 - Rearranging a season's tanks puts them in the chosen order, and never changes, drops or repeats a result.
-- The planner's list calls two treatments, or a treatment and a shelf, identical when they're in just the same tanks, and only then. Its other warnings are never false alarms, and none of them is missing.
+- The planner's list calls two treatments, or a treatment and a shelf, identical when they're in just the same tanks, and only then. Its other warnings are never false alarms, and none of them is missing. A treatment that's in every tank or none gets that warning or is called identical to another, and the proof doesn't ask that it's called an opposite too.
 - A tank's color is 25, plus its mix's effect, plus 10 on the sunny shelf, plus the luck of that tank and season, and is always from 0 to 100. How the luck is drawn is only tested.
-- A mix of treatments adds the same amount in every tank, in every season and on the reef. Each treatment does what its role says, and by the same amount whatever it's mixed with, apart from its partner, and every reef has the promised number of each role.
+- A mix of treatments adds the same amount in every tank, in every season and on the reef. Each treatment does what its role says, and the size of its effect depends on no other treatment but its partner. Every reef has the promised number of each role.
 - No recipe beats the one that's called best, and that one fits on the boat. A reef counts as 100% restored only for a recipe that's as good.
 - The true theory gets all eight verdicts right, and no other does.
 
