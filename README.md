@@ -73,6 +73,7 @@ These are in site/src/app.stet, and cover every handler on the page, including a
 - That a number always gives the same reef. A fingerprint pins all 9,999, and reef 314's 36 results are read from the page. If one of those tests fails, teachers' answers have become wrong, so mend the code and not the test.
 - That each of a game's 36 results has luck, which over all the reefs is even-handed, as large as the page says and uncorrelated with the others'.
 - That the page's text gives away no answer until the reef is treated. Two reefs that have different answers and the same results read just the same.
+- That a save which an earlier version wrote is still read, and that one with a value changed is refused or still sound.
 - Saving, reloading, undo, and two tabs that play the same game.
 - That New reef starts a game only when its form is sent, and that no one key in a dialog that has just opened does what can't be undone.
 - That the keyboard reaches each control's tip, and that the tray doesn't hide the focus.
