@@ -15,14 +15,6 @@ It's written in Stet, whose pages are experimental. It has been tried only in Ch
     stet prove
     stet release        # writes the site to site/dist
 
-## Open questions
-
-- **May a player start the same reef again?** Today they may, even after seeing the answers, and the luck is the same. So running a season with two plans shows the exact effects. The answers can also be read from the saved game, or changed there. Refusing a repeat would stop only the honest, and an exam would need a server.
-- **Should New reef be undoable?** Today it warns, and then the old game is gone. The last game could be kept to go back to.
-- **Should the notebook's ± be a 95% interval?** Today it's two standard errors. A treatment that does nothing falls outside it 8% of the time after one scattered season, and 7% after three. Student's t would bring that nearer to 5%, and would be harder to check by hand.
-- **Should a save that can't be read be replaced at once?** Today it's left until the first move, so that a version of the page that can read it still may. The price is that a reload before then deals another reef.
-- **Does it matter that two tabs can lose a move?** If they save within a few milliseconds, one move can be lost, even a season. That's quicker than a person can change tabs. Ruling it out would take a new way of saving.
-
 ## The rules
 
 - Each tank gives exactly one result per season, and rearranging the display never rerolls it.
@@ -30,6 +22,17 @@ It's written in Stet, whose pages are experimental. It has been tried only in Ch
 - The true effects stay fixed throughout a game.
 - Every result has natural variation of its own.
 - The same number gives everyone the same reef, in every version of the page.
+- The hundred labs' figures depend only on the reef and the seasons that were run, so they're the same for everyone, in every tab and after a reload.
+- Nothing of the labs shows until this game's reef is treated, and they never change the game or its results.
+- Every lab is counted exactly once, and never settles a verdict on which its closest theories disagree.
+
+The owner has settled these:
+
+- A reef may be replayed, even after its answers have been seen, and its luck is the same.
+- New reef has no undo. It erases the last game, even a finished one, and its dialog says so.
+- The notebook's ± is two standard errors, and the notebook says so.
+- A save that can't be read gives way to a new game, and the page says so. The new game is kept from its first move, and until then the old text is left as it is.
+- It's a known limit that if two tabs save within a few milliseconds, one move can be lost, even a season.
 
 Where the brief is silent, these were chosen:
 
@@ -37,9 +40,15 @@ Where the brief is silent, these were chosen:
 - Treatments that are in no tank count as identical, so an empty plan has a warning. The planner also warns of exact opposites, and of a treatment that's in every tank or none, unless it's already named as identical to another. A plan with warnings can still be run, once you confirm it.
 - The reef can be treated after any season. That ends the game.
 - All of a browser's tabs play one game. If one tab changes anything while a second is asking to run a season or treat the reef, a yes there does nothing, and says so.
-- A save that can't be read gives way to a new game, and the page says so. The new game is kept from its first move, and until then the old text is left as it is.
-- Starting a new reef erases the last game, even a finished one, and its dialog says so.
 - With the theory subtracted, the logbook has each result's leftover too. The CSV has only the results.
+
+### The hundred labs
+
+- Lab N, from 1 to 100, runs the player's seasons with this reef's effects and sunny shelf, and reef N's luck. A plan that wasn't run doesn't count. A lab's colors are never shown.
+- A lab tries all 1,890 theories that have the promised number of each role and one sunny shelf. A theory predicts 25, +13 for each helper, −12 for the harmer, +22 for both partners together and +10 on its sunny shelf. The lab keeps every theory that has the smallest sum of squared misses.
+- A verdict is open if those theories disagree on it, and otherwise right or wrong. A lab is *misled* if any verdict is wrong, else *unsure* if any is open, and else it has *solved* the reef.
+- A design is sound if at least 80 labs solve the reef, and otherwise shaky. The player's own results are read as a lab's are. They were bad luck if a sound design's don't solve it, and good luck if a shaky one's do.
+- After each season that was run, the player's design is compared with "One treatment at a time" and with "Overlapping".
 
 ## What's proved
 
