@@ -1,5 +1,6 @@
 import test_tabs { css, open_tab }
-import ./player { fill, open_calm_reef, open_notebook, treat_reef }
+import ./player { fill, open_calm_reef, open_game, open_notebook, treat_reef }
+import ./rules/examples { calm_world, game_of, plan_of }
 
 with test_tabs
 
@@ -62,6 +63,15 @@ test "the briefing follows the game" {
   treat_reef(tab, "Chill")
   tab.click("Tanks")
   expect tab.has_text(css(".briefing h2"), "where the sun fell")
+}
+
+test "only a season that treated a tank says that the color is coming back" {
+  tab = open_game(game_of(calm_world(), [plan_of([]), plan_of([".... .... ...x"]), plan_of([])]))
+  untreated = "No tank was treated this season. What else moves the color?"
+  for season, title in [untreated, "The color is coming back, but unevenly. Why?", untreated] {
+    tab.click("Season {season + 1}")
+    expect tab.texts(css(".briefing h2")) == [title]
+  }
 }
 
 test "the game can be played in a browser that won't save it" {

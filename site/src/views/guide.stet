@@ -5,7 +5,7 @@ import ../rules/game { recipe_limit }
 import ../rules/lab { Season }
 import ../rules/world { untreated_color }
 
-pub type Stage = planning(Season) | results | hindsight
+pub type Stage = planning(Season) | results | untreated | hindsight
 
 const cast = "Of these seven treatments, two help alone, two help only together, one harms and two do nothing. One shelf gets extra sun."
 
@@ -14,6 +14,7 @@ table title(stage: Stage) -> Str {
   :planning(1) => "Some of what you saw was luck, and some was sunshine."
   :planning(_) => "This is your last season. Settle the close calls."
   :results     => "The color is coming back, but unevenly. Why?"
+  :untreated   => "No tank was treated this season. What else moves the color?"
   :hindsight   => "Now you can see where the sun fell."
 }
 
@@ -22,6 +23,7 @@ table advice(stage: Stage) -> Text {
   :planning(1) => "A tank with several treatments tells you something about each of them. Give every treatment new company, and spread it over all three shelves."
   :planning(_) => "Is it a pair, or two that help alone? Try your suspects together, apart and not at all. After this, you'll take one recipe to the reef."
   :results     => "{cast} No two corals grow quite alike, so don't trust a single tank."
+  :untreated   => "Any difference between these tanks comes from the sunny shelf, or from luck."
   :hindsight   => "Look back over your seasons, and see which tanks had help that you didn't give them."
 }
 

@@ -33,6 +33,8 @@ live stage: Stage = if @is_planning {
   :planning(@season)
 } else if session.is_over {
   :hindsight
+} else if @results.all(trial => trial.mix.size() == 0) {
+  :untreated
 } else {
   :results
 }
