@@ -78,7 +78,7 @@ view Findings() {
 }
 
 table caption(section: Section) -> Str {
-  :singles => "Each dot is one tank in one season, and each bar is an average. A difference that's smaller than its ± could easily be chance. Beware: each half of the pair can look like a helper here."
+  :singles => "Each dot is one tank in one season, and each bar is an average. The ± is two standard errors, so a difference that's smaller than its ± could easily be chance. Beware: each half of the pair can look like a helper here."
   :pairs   => "Each tile shows how much more two treatments give together than their separate effects add up to. Other effects can fake a bonus, so name the clear ones first, and then subtract your theory. Here that leaves your pair in."
   :logbook => "Press a heading to sort by it. What do the most colorful tanks have in common?"
 }

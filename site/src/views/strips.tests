@@ -17,6 +17,7 @@ test "each difference is the average with, less the average without" {
   expect tab.texts(css(".difference b")) == ["+1", "+24", "+1", "−24", "0", "−7", "+24", "−16"]
   expect tab.texts(css("#strip-current .difference")) == ["+24 ± 10"]
   expect tab.texts(css("#strip-minerals .difference")) == ["Never tried"]
+  expect tab.has_text(css(".notebook section > .hint"), "The ± is two standard errors")
 }
 
 test "the dots and bars stand at their colors" {
