@@ -16,8 +16,9 @@
 .legend .with::before { color: var(--foreground) }
 
 .shelf { --tint: #f5a3b5 }
-#strip-top { border-color: var(--border); border-top-width: 3px }
-.question { align-self: end; color: var(--muted-foreground); font-size: 0.8rem }
+#strip-top, #strip-sunny { border-color: var(--border); border-top-width: 3px }
+#strip-sunny { padding-top: 0.5rem }
+#strip-sunny .name { grid-column: span 2 }
 
 .name { display: flex; gap: 0.5rem; align-items: center; font-size: 0.92rem }
 .name :global(.mark) { font-size: 1.2rem }

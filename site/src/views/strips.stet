@@ -44,13 +44,13 @@ pub view Strips(readings: List<Reading>, axis: Axis) {
       <div class="strip shelf" id="strip-{shelf.name}">
         <b class="name"><span class="mark"><Icon name={icons.rows_3}/></span>{shelf.label}</b>
         <Findings readings={readings} factor={:shelf(shelf)} axis={axis}/>
-        match shelf {
-          :top => <span class="verdict question">"Which shelf is sunny?"</span>
-          :middle => <div class="verdict"><SunnyPicker/></div>
-          :bottom => {}
-        }
       </div>
     }
+    // Beside any one shelf, the picker would look like a verdict on that shelf.
+    <div class="strip sun" id="strip-sunny">
+      <b class="name"><span class="mark"><Icon name={icons.sun}/></span>"Which shelf is sunny?"</b>
+      <div class="verdict"><SunnyPicker/></div>
+    </div>
   </div>
 }
 

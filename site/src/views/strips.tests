@@ -69,3 +69,10 @@ test "verdicts are tallied, kept, and can be taken back" {
   expect tab.texts(css(".tally .full")) == ["Harms 1 of 1"]
   expect tab.value("Sunny shelf") == "top"
 }
+
+test "the sunny shelf is picked beside its question, and in no shelf's row" {
+  tab = open_notebook()
+  expect tab.count(css(".strip.shelf")) == 3 and tab.count(css(".strip.shelf select")) == 0
+  expect tab.texts(css("#strip-sunny .name")) == ["Which shelf is sunny?"]
+  expect tab.attribute(css("#strip-sunny select"), "aria-label") == "Sunny shelf"
+}
