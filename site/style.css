@@ -39,6 +39,7 @@ body {
 .masthead [role="tab"] { padding-inline: 1px; font-size: 1rem }
 .masthead h1 { font-size: 1.55rem; font-weight: 600 }
 .masthead h1 i { color: var(--primary-text); font-weight: 400 }
+.reef-number { padding: 0.15rem 0.75rem; border: 1px solid var(--input); border-radius: 1rem; white-space: nowrap }
 
 .panel {
   display: grid;
@@ -96,7 +97,8 @@ body {
 @media (width < 42rem) {
   .page { padding-inline: 0.75rem }
   .masthead h1 { font-size: 1.35rem }
-  .masthead [role="tablist"] { order: 1; width: 100% }
+  .masthead { display: grid; grid-template-columns: minmax(0, 1fr) auto }
+  .masthead .tools { grid-area: 1 / 2; justify-self: end }
   .panel { padding-inline: 0.75rem }
   .cards { grid-template-columns: repeat(2, minmax(0, 1fr)) }
 }

@@ -49,7 +49,8 @@ view Page() {
       >
         view label(screen) { {screen.label} }
       </tabs.Tabs>
-      <div class="row tools end">
+      <p class="reef-number end">"Reef " <b>{session.game.reef_number()}</b></p>
+      <div class="row tools">
         <button class="small ghost" aria-label="How to play" on.click={@shows_help = true}>
           <Icon name={icons.circle_question_mark}/><span class="wide-only">"How to play"</span>
         </button>

@@ -1,6 +1,7 @@
 import test_tabs { css, open_tab }
-import ./player { fill, open_calm_reef, open_game, open_notebook, treat_reef }
+import ./player { fill, open_calm_reef, open_game, open_notebook, start_reef, treat_reef }
 import ./rules/examples { calm_world, game_of, plan_of }
+import ./rules/world { World }
 
 with test_tabs
 
@@ -104,4 +105,18 @@ test "on every screen, each tip is on something that the keyboard can reach" {
     tipped_labels = tab.count(css("label[data-tip] > input[data-tip]"))
     expect tab.count(css("[data-tip]:not(button, input, .plot circle)")) == tipped_labels
   }
+}
+
+test "every screen has the reef's number, and so does the ending" {
+  tab = open_game(game_of(World(2718), [plan_of(["x"])]))
+  tab.resize(each(390, 1280), 800)
+  for screen in Screen.all {
+    tab.click(screen.label)
+    expect tab.is_visible("Reef 2718")
+  }
+
+  treat_reef(tab, "")
+  expect tab.is_visible("Reef 2718")
+  start_reef(tab, "6")
+  expect tab.texts(css(".reef-number")) == ["Reef 6"]
 }
