@@ -6,6 +6,10 @@
 @media (width < 42rem) {
   .names { font-size: 0 }
   .given { gap: 0; font-size: 0.8rem }
+  .logbook .swatch { min-width: 2rem }
+
+  /* With each sort arrow under its heading, all five columns fit. */
+  .logbook :global(th button) { flex-direction: column; gap: 0; margin-inline: 0; padding-inline: 0 }
 }
 
 .swatch {

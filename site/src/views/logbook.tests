@@ -52,3 +52,19 @@ test "with the theory subtracted, the logbook tells which tanks it misses, and b
   tab.click("Subtract my theory")
   expect tab.count(css(".leftover")) == 0 and tab.count(css("tbody tr")) == 12
 }
+
+test "on a phone, every treatment stays in sight beside the leftovers, however they're sorted" {
+  set_time_limit(120s)
+  tab = open_game(game_of(calm_world(), three_plans()))
+  tab.resize(each(360, 390), 800)
+  for press in ["Notebook", "Logbook", "Subtract my theory"] { tab.click(press) }
+  for heading in ["", "Season", "Tank", "Color", "Leftover", "Treatments"] {
+    if heading != "" { tab.click(heading) }
+    frame = tab.bounding_box(css(".logbook"))
+    for marks in tab.bounding_boxes(css(".logbook .mix")) {
+      expect marks.x + marks.width <= frame.x + frame.width
+    }
+
+    expect not tab.overflows_horizontally(css(".logbook"))
+  }
+}
