@@ -1,0 +1,115 @@
+// How a lab reads its results: it tries every theory, and says what the closest ones agree on.
+import ./lab { Mix, Shelf, Tank, Treatment, pairs, shelf_of, tank_count }
+import ./plan { Plan }
+import ./theory { Theory }
+import ./world { Role, sun_gain, untreated_color }
+
+// A lab doesn't know the sizes of this reef's effects, so it goes by typical ones.
+pub const helper_gain = 13
+pub const harmer_loss = 12
+pub const partners_gain = 22
+
+// Each theory that has the promised number of each role, and one sunny shelf.
+pub fn all_theories() -> List<Theory> {
+  var theories = List<Theory>()
+  for partners in pairs {
+    for helpers in pairs {
+      for harmer in Treatment.all {
+        var theory = Theory { roles: [some(:inert); 7] }
+        theory.name_pair(partners)
+        theory.name(helpers.first, :helps)
+        theory.name(helpers.second, :helps)
+        theory.name(harmer, :harms)
+
+        // If a treatment was picked twice, too many are left doing nothing.
+        if theory.named(:inert).size != Role.inert.count { continue }
+        for sunny in Shelf.all { theories.push(Theory { ..theory, sunny }) }
+      }
+    }
+  }
+
+  theories
+}
+
+spec fn given_as(theory: Theory, mix: Mix, role: Role) -> Int {
+  Treatment.all.count(treatment => mix.has(treatment) and theory.role_of(treatment) == role)
+}
+
+fn predicted_color(theory: Theory, tank: Tank, mix: Mix) -> Int {
+  claim result
+    == 25
+      + 13 * given_as(theory, mix, :helps)
+      - 12 * given_as(theory, mix, :harms)
+      + (if given_as(theory, mix, :partner) == 2 { 22 } else { 0 })
+      + (if theory.sunny is some(shelf) and Int(shelf) == tank / 4 { 10 } else { 0 })
+
+  var color = untreated_color, partners = 0
+  for treatment in Treatment.all {
+    if not mix.has(treatment) { continue }
+    match theory.role_of(treatment) {
+      some(:helps) => color += helper_gain
+      some(:harms) => color -= harmer_loss
+      some(:partner) => partners += 1
+      some(:inert) | none => {}
+    }
+  }
+
+  if partners == 2 { color += partners_gain }
+  if theory.sunny == shelf_of(tank) { color += sun_gain }
+  color
+}
+
+// The colors that a theory predicts, tank by tank and then season by season. They're the same for
+// every lab that runs a design, so they're worked out only once.
+pub data Forecast { theory: Theory, colors: List<Int> }
+
+pub fn forecast(theory: Theory, plans: [Plan]) -> Forecast {
+  colors = List.filled_by(plans.size * tank_count, index => {
+    tank = index % tank_count
+    predicted_color(theory, tank, plans[index / tank_count].mixes[tank])
+  })
+
+  Forecast { theory, colors }
+}
+
+// The colors may be those of the first seasons only.
+fn squared_misses(forecast: Forecast, colors: [Int]) -> Int {
+  var total = 0
+  for at, color in colors {
+    miss = color - forecast.colors[at]
+    total += miss * miss
+  }
+
+  total
+}
+
+fn closest(forecasts: [Forecast], colors: [Int]) -> List<Theory> {
+  var kept = List<Theory>(), least = Int.max_value()
+  for forecast in forecasts {
+    misses = squared_misses(forecast, colors)
+    if misses < least {
+      least = misses
+      kept.clear()
+    }
+
+    if misses == least { kept.push(forecast.theory) }
+  }
+
+  kept
+}
+
+// A verdict is left open unless all of the theories give it.
+fn consensus(theories: [Theory]) -> Theory {
+  var agreed = theories.first() else return Theory {}
+  for treatment in Treatment.all {
+    role = agreed.role_of(treatment)
+    if theories.any(theory => theory.role_of(treatment) != role) { agreed.name(treatment, none) }
+  }
+
+  if theories.any(theory => theory.sunny != agreed.sunny) { agreed.sunny = none }
+  agreed
+}
+
+pub fn conclude(forecasts: [Forecast], colors: [Int]) -> Theory {
+  consensus(closest(forecasts, colors))
+}
