@@ -1,6 +1,9 @@
 // One season's plan, and some quick ways to fill one in.
 import random { Rng }
-import ./lab { Factor, Mix, Pair, Shelf, Tank, Treatment, tank_count, tanks_per_shelf }
+import ./lab {
+  Factor, Mix, Pair, Season, Shelf, Tank, Treatment, tank_count, tank_label, tanks_per_shelf,
+  treatment_count,
+}
 
 pub data Plan { mixes: [Mix; tank_count] = [Mix {}; tank_count] }
 
@@ -35,6 +38,29 @@ pub fn scattered(edit rng: Rng) -> Plan {
 pub fn one_at_a_time() -> Plan {
   var plan = Plan {}
   for treatment in Treatment.all { plan.toggle(Int(treatment), treatment) }
+  plan
+}
+
+table first_overlapping_tanks(treatment: Treatment) -> Str {
+  :shade     => "A2 A3 B2 B3 C2 C3"
+  :current   => "A1 A3 B3 B4 C1 C4"
+  :snails    => "A3 A4 B2 B4 C1 C2"
+  :plankton  => "A1 A2 B2 B4 C2 C4"
+  :minerals  => "A1 A2 B1 B3 C1 C2"
+  :chill     => "A3 A4 B1 B3 C2 C4"
+  :moonlight => "A2 A4 B2 B3 C1 C4"
+}
+
+// After the first season, each treatment takes the tanks that the next one had the season before.
+pub fn overlapping(season: Season) -> Plan {
+  var plan = Plan {}
+  for treatment in Treatment.all {
+    tanks = first_overlapping_tanks(Treatment.all[(Int(treatment) + season) % treatment_count])
+    for tank in 0..tank_count {
+      plan.mixes[tank].set(treatment, tanks.contains(tank_label(tank)))
+    }
+  }
+
   plan
 }
 

@@ -46,3 +46,21 @@ test "a pair's four kinds of tank may come from different seasons" {
   expect not can_test([together, plan_of(["x"])], pair)
   expect can_test([together, one_at_a_time()], pair)
 }
+
+test "Overlapping starts from its table, and then each treatment takes over from the next" {
+  expect overlapping(0) == plan_of([
+    ".xx. .xx. .xx.",
+    "x.x. ..xx x..x",
+    "..xx .x.x xx..",
+    "xx.. .x.x .x.x",
+    "xx.. x.x. xx..",
+    "..xx x.x. .x.x",
+    ".x.x .xx. x..x",
+  ])
+
+  season = each(1, 2)
+  for tank, mix in overlapping(season).mixes {
+    before = overlapping(season - 1).mixes[tank].given
+    expect mix.given[..6] == before[1..] and mix.given[6] == before[0]
+  }
+}
