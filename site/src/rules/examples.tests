@@ -1,6 +1,6 @@
 // Plans and reefs that several files' tests share.
-import ./game { Game }
-import ./lab { Pair, Treatment }
+import ./game { Game, Report }
+import ./lab { Mix, Pair, Treatment }
 import ./plan { Plan, one_at_a_time }
 import ./theory { Theory }
 import ./world { World }
@@ -64,6 +64,12 @@ pub fn calm_world() -> World {
 pub fn game_of(world: World, plans: [Plan]) -> Game {
   var game = Game(world)
   for season, plan in plans { _ = game.run_season(season, plan) }
+  game
+}
+
+pub fn finished_game(world: World, plans: [Plan], theory: Theory = Theory {}) -> Game {
+  var game = game_of(world, plans)
+  _ = game.treat_reef(Report { theory, recipe: Mix {} })
   game
 }
 

@@ -10,7 +10,7 @@ pub const harmer_loss = 12
 pub const partners_gain = 22
 
 // Each theory that has the promised number of each role, and one sunny shelf.
-pub fn all_theories() -> List<Theory> {
+fn all_theories() -> List<Theory> {
   var theories = List<Theory>()
   for partners in pairs {
     for helpers in pairs {
@@ -63,7 +63,11 @@ fn predicted_color(theory: Theory, tank: Tank, mix: Mix) -> Int {
 // every lab that runs a design, so they're worked out only once.
 pub data Forecast { theory: Theory, colors: List<Int> }
 
-pub fn forecast(theory: Theory, plans: [Plan]) -> Forecast {
+pub fn all_forecasts(plans: [Plan]) -> List<Forecast> {
+  all_theories().map(theory => forecast(theory, plans))
+}
+
+fn forecast(theory: Theory, plans: [Plan]) -> Forecast {
   colors = List.filled_by(plans.size * tank_count, index => {
     tank = index % tank_count
     predicted_color(theory, tank, plans[index / tank_count].mixes[tank])

@@ -2,7 +2,7 @@ import ./examples { calm_world, game_of, plan_of, three_plans, true_theory }
 
 fn read_calm_reef(plans: [Plan]) -> Theory {
   colors = game_of(calm_world(), plans).trials().map(trial => trial.color)
-  conclude(all_theories().map(theory => forecast(theory, plans)), colors)
+  conclude(all_forecasts(plans), colors)
 }
 
 test "there are 1,890 different theories, each with the promised roles and a sunny shelf" {
