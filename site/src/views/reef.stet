@@ -5,10 +5,12 @@ import ../art/seascape { Seascape }
 import ../rules/debrief { percent_restored }
 import ../rules/game { recipe_limit }
 import ../rules/lab { Treatment, season_count }
+import ../rules/replication { replicate }
 import ../rules/saved { Saved }
 import ../rules/world { untreated_color }
 import ../session
 import ./answers { Answers }
+import ./labs { Labs }
 import ./marks { Mark, describe_mix, icon_of }
 import ./naming { RolePicker, SunnyPicker }
 import ./tanks
@@ -16,6 +18,7 @@ import ./tanks
 live answers = session.game.answers()
 live color = @answers?.reef_color(session.recipe)
 live percent = @answers.map(world => percent_restored(world, session.recipe)) else 0
+live replication = replicate(session.game)
 
 action treat_reef(seen: Saved) {
   skip if running
@@ -84,6 +87,7 @@ pub view ReefScreen(on.play_again) {
     } else {
       <Loading/>
     }
+    if @replication is some(found) { <Labs found={found} said={session.theory}/> }
   </div>
 }
 
