@@ -1,10 +1,11 @@
 // The steps that page tests share.
 import json
-import test_tabs { BrowserTab, css, open_blank_tab }
+import test_tabs { BrowserTab, becomes_true, css, open_blank_tab }
 import ./rules/examples { calm_world, finished_game, game_of, plan_of, three_plans }
 import ./rules/game { Game }
 import ./rules/lab { Season, Treatment }
 import ./rules/plan { Plan }
+import ./rules/theory { Theory }
 import ./rules/world { ReefNumber, World }
 
 // Opens the page on a game that was saved earlier.
@@ -29,12 +30,15 @@ pub fn open_save(text: Str) -> BrowserTab {
 
 pub fn open_calm_reef() -> BrowserTab { open_game(Game(calm_world())) }
 
-// Opens the ending of a game that was finished earlier, with no verdicts given.
-pub fn open_ending(reef: ReefNumber, plans: [Plan]) -> BrowserTab {
-  tab = open_game(finished_game(World(reef), plans))
+// Opens the ending of a game that was finished earlier, with these verdicts.
+pub fn open_ending(reef: ReefNumber, plans: [Plan], said: Theory = Theory {}) -> BrowserTab {
+  tab = open_game(finished_game(World(reef), plans, theory: said))
   tab.click("Reef")
+  wait_for_labs(tab)
   tab
 }
+
+pub fn wait_for_labs(tab: BrowserTab) { expect becomes_true(10s, () => tab.count(css(".labs")) == 1) }
 
 pub fn start_reef(tab: BrowserTab, number: Str) {
   tab.click("New reef")

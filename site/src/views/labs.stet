@@ -1,14 +1,34 @@
 // The part of the ending that tells the player's design from their luck and their reading.
+import worker
+import ../rules/game { Game }
 import ../rules/inference { harmer_loss, helper_gain, partners_gain }
-import ../rules/replication { Replication, sound_count }
+import ../rules/replication { Replication, replicate, sound_count }
 import ../rules/theory { Theory }
 import ../rules/verdicts { Outcome, outcome, overlooked }
 import ../rules/world { sun_gain, untreated_color }
 import ./conclusion { Conclusion, question_name }
 import ./wording { join_with_and }
 
-// `said` has the verdicts that the player handed in.
-pub view Labs(found: Replication, said: Theory) {
+// `said` has the verdicts that the player handed in. Give this view the game as its key, so that it
+// never shows one game's labs under another's ending.
+pub view Labs(game: Game, said: Theory) {
+  var found: Replication? = none
+
+  // On a slow phone this could take over a second. So it's done here only if no worker can be
+  // loaded, as when the network has gone.
+  task run_labs {
+    finished = game
+    @found = await worker.run(() => replicate(finished)) else replicate(finished)
+  }
+
+  if @found is some(found) {
+    <Findings found={found} said={said}/>
+  } else {
+    <p class="panel hint" role="status">"A hundred labs are repeating your seasons…"</p>
+  }
+}
+
+view Findings(found: Replication, said: Theory) {
   <section class="panel labs">
     <hgroup>
       <h2>{found.appraisal().heading}</h2>

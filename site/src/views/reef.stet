@@ -5,7 +5,6 @@ import ../art/seascape { Seascape }
 import ../rules/debrief { percent_restored }
 import ../rules/game { recipe_limit }
 import ../rules/lab { Treatment, season_count }
-import ../rules/replication { replicate }
 import ../rules/saved { Saved }
 import ../rules/world { untreated_color }
 import ../session
@@ -18,7 +17,6 @@ import ./tanks
 live answers = session.game.answers()
 live color = @answers?.reef_color(session.recipe)
 live percent = @answers.map(world => percent_restored(world, session.recipe)) else 0
-live replication = replicate(session.game)
 
 action treat_reef(seen: Saved) {
   skip if running
@@ -84,10 +82,10 @@ pub view ReefScreen(on.play_again) {
           <button class="primary" on.click={on.play_again()}>"Try another reef"</button>
         </div>
       </Answers>
+      <Labs key={session.game} game={session.game} said={session.theory}/>
     } else {
       <Loading/>
     }
-    if @replication is some(found) { <Labs found={found} said={session.theory}/> }
   </div>
 }
 
