@@ -7,6 +7,7 @@ import ../rules/theory { Theory }
 import ../rules/verdicts { Outcome, outcome, overlooked }
 import ../rules/world { sun_gain, untreated_color }
 import ./conclusion { Conclusion, question_name }
+import ./lab_grid { LabGrid }
 import ./wording { join_with_and }
 
 // `said` has the verdicts that the player handed in. Give this view the game as its key, so that it
@@ -38,6 +39,7 @@ view Findings(found: Replication, said: Theory) {
     </hgroup>
     <Method/>
     <OwnResults found={found} said={said}/>
+    <LabGrid found={found}/>
   </section>
 }
 
