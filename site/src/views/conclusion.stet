@@ -18,7 +18,7 @@ pub view Conclusion(world: World, theory: Theory) {
   </ul>
 }
 
-view QuestionLabel(question: Question) {
+pub view QuestionLabel(question: Question) {
   match question {
     :role(treatment) => <b><Mark treatment={treatment}/>{treatment.label}</b>
     :sunny => <b class="sun"><span class="mark"><Icon name={icons.sun}/></span>"Sunny shelf"</b>

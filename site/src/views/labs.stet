@@ -8,6 +8,7 @@ import ../rules/verdicts { Outcome, outcome, overlooked }
 import ../rules/world { sun_gain, untreated_color }
 import ./conclusion { Conclusion, question_name }
 import ./lab_grid { LabGrid }
+import ./lab_tables { OverlappingPlans, SeasonTable, VerdictTable }
 import ./wording { join_with_and }
 
 // `said` has the verdicts that the player handed in. Give this view the game as its key, so that it
@@ -40,6 +41,20 @@ view Findings(found: Replication, said: Theory) {
     <Method/>
     <OwnResults found={found} said={said}/>
     <LabGrid found={found}/>
+    <div class="tables">
+      <section class="part">
+        <h3>"How the labs did on each verdict"</h3>
+        <VerdictTable found={found}/>
+      </section>
+      <section class="part">
+        <h3>"How many had solved it after each season"</h3>
+        <SeasonTable found={found}/>
+        <p class="hint">
+          "Each figure counts the earlier seasons' results too. The labs have the same luck with all three designs."
+        </p>
+        <OverlappingPlans/>
+      </section>
+    </div>
   </section>
 }
 
