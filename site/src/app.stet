@@ -49,7 +49,7 @@ view Page() {
       >
         view label(screen) { {screen.label} }
       </tabs.Tabs>
-      <p class="reef-number end">"Reef " <b>{session.game.reef_number()}</b></p>
+      <span class="reef-number end">"Reef " <b>{session.game.reef_number()}</b></span>
       <div class="row tools">
         <button class="small ghost" aria-label="How to play" on.click={@shows_help = true}>
           <Icon name={icons.circle_question_mark}/><span class="wide-only">"How to play"</span>
