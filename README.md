@@ -4,9 +4,9 @@ A game about designing experiments. The imaginary lantern coral has gone pale. O
 
 1. **Tanks.** Pick a treatment, and press the tanks that should get it. Read the planner's warnings, and run the season.
 2. **Notebook.** Compare tanks with and without each treatment and pair. Give your verdicts, see how well they fit, and subtract them to find what they were hiding.
-3. **Reef.** Load up to four treatments on the boat, and treat the reef. Then you see the answers, and what your design did for you.
+3. **Reef.** Load up to four treatments on the boat, and treat the reef. Then you see the answers, and what your design did for you. A hundred other labs then repeat your seasons, to show whether it was a good design or good luck.
 
-The game is saved in the browser. Everyone who enters the same number under **New reef** gets the same reef, so a class can compare designs. The answers are in the saved game too, so it isn't an exam.
+The game is saved in the browser. Everyone who enters the same number under **New reef** gets the same reef, so a class can compare designs, and every screen shows that number. The answers are in the saved game too, so it isn't an exam.
 
 It's written in Stet, whose pages are experimental. It has been tried only in Chromium.
 
@@ -41,6 +41,7 @@ Where the brief is silent, these were chosen:
 - The reef can be treated after any season. That ends the game.
 - All of a browser's tabs play one game. If one tab changes anything while a second is asking to run a season or treat the reef, a yes there does nothing, and says so.
 - With the theory subtracted, the logbook has each result's leftover too. The CSV has only the results.
+- A season with no tank treated has a heading of its own. That goes by the plan alone, so it gives no answer away.
 
 ### The hundred labs
 
@@ -48,7 +49,9 @@ Where the brief is silent, these were chosen:
 - A lab tries all 1,890 theories that have the promised number of each role and one sunny shelf. A theory predicts 25, +13 for each helper, −12 for the harmer, +22 for both partners together and +10 on its sunny shelf. The lab keeps every theory that has the smallest sum of squared misses.
 - A verdict is open if those theories disagree on it, and otherwise right or wrong. A lab is *misled* if any verdict is wrong, else *unsure* if any is open, and else it has *solved* the reef.
 - A design is sound if at least 80 labs solve the reef, and otherwise shaky. The player's own results are read as a lab's are. They were bad luck if a sound design's don't solve it, and good luck if a shaky one's do.
-- After each season that was run, the player's design is compared with "One treatment at a time" and with "Overlapping".
+- After each season that was run, the player's design is compared with "One treatment at a time" and with "Overlapping". All three of Overlapping's plans can be seen, however many seasons were run.
+- The picture has the labs in order, ten to a row, and starts with lab 1 chosen.
+- The labs aren't saved. They're worked out in a worker whenever the ending is opened. If no worker can be loaded, the page does the work itself, and a slow phone may then pause.
 
 ## What's proved
 
@@ -98,4 +101,4 @@ These are in site/src/app.stet, and cover every handler on the page, including a
 | views/ | The three screens and their parts |
 | art/ | The corals, tanks and reef, in SVG |
 
-The page uses Stet's look, icons, tabs, dialogs, menus, tooltips, toasts, shortcuts, undo and data table. It leaves out extra/sortable, since dragging a tank to another place would look like moving it to another shelf. The planner's warnings aren't toasts, since each has to stay while it's true. The rows of plots and the triangle of pairs are charts in a fixed order, so they don't use the data table.
+The page uses Stet's look, icons, tabs, dialogs, menus, tooltips, toasts, shortcuts, undo and data table. It leaves out extra/sortable, since dragging a tank to another place would look like moving it to another shelf. The planner's warnings aren't toasts, since each has to stay while it's true. The rows of plots, the triangle of pairs and the picture of the labs are charts in a fixed order, so they don't use the data table, though the picture takes its keys from it.

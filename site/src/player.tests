@@ -38,7 +38,9 @@ pub fn open_ending(reef: ReefNumber, plans: [Plan], said: Theory = Theory {}) ->
   tab
 }
 
-pub fn wait_for_labs(tab: BrowserTab) { expect becomes_true(10s, () => tab.count(css(".labs")) == 1) }
+pub fn wait_for_labs(tab: BrowserTab) {
+  expect becomes_true(10s, () => tab.count(css(".labs")) == 1)
+}
 
 pub fn start_reef(tab: BrowserTab, number: Str) {
   tab.click("New reef")
