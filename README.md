@@ -68,6 +68,11 @@ These are about the code in site/src/rules.
 - A mix of treatments adds the same amount in every tank, in every season and on the reef. Each treatment does what its role says, and the size of its effect depends on no other treatment but its partner. Every reef has the promised number of each role.
 - No recipe beats the one that's called best, and that one fits on the boat. A reef counts as 100% restored only for a recipe that's as good.
 - The true theory gets all eight verdicts right, and no other does.
+- A game has labs just when its reef has been treated. Two games with the same reef and seasons have the same labs and figures, whatever their players said or loaded.
+- There are 100 labs, and each is counted exactly once, overall and on each verdict.
+- Of the theories that it's given, a lab keeps just those that have the smallest sum of squared misses, and settles a verdict just when they all agree on it. A theory's prediction for a tank is the one in the rules above. Listing the 1,890 theories, and giving a lab the right tanks and luck, are only tested.
+- A verdict is marked right just when it's true, and open just when it wasn't settled. A lab is misled just when a verdict is wrong, and has solved the reef just when it would get full marks.
+- A design counts as sound just when at least 80 labs solved the reef, and the player's luck is judged as the rules above say. The heading's words are only tested.
 
 These are in site/src/app.stet, and cover every handler on the page, including any that's added later. They rest on Stet's experimental model of a page.
 
@@ -90,6 +95,10 @@ These are in site/src/app.stet, and cover every handler on the page, including a
 - That New reef starts a game only when its form is sent, and that no one key in a dialog that has just opened does what can't be undone.
 - That the keyboard reaches each control's tip, and that the tray doesn't hide the focus.
 - The notebook's averages and fits, a score short of full marks, and the lessons at the end.
+- The labs' figures. Those for reefs 6, 15, 54 and 2718 are read from the page and compared with the owner's. On generated games, the verdicts of a lab and of the player's own results are compared with a plain model.
+- The comparison by season, Overlapping's plans, and which answers the player is told that their results held.
+- That the page shows nothing of the labs before the reef is treated or after a new one starts, shows the same labs in two tabs, after a reload and for an earlier version's save, and leaves the save alone.
+- That the labs and the logbook fit a phone, and that the keyboard works the picture. That the page doesn't freeze was only measured by hand.
 - That the game teaches what it means to. On 40 reefs, the theory that fits best is the true one on at least 38 after three scattered seasons, and on at most 8 after three seasons of one treatment at a time.
 
 ## The code

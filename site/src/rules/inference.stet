@@ -76,10 +76,19 @@ fn forecast(theory: Theory, plans: [Plan]) -> Forecast {
   Forecast { theory, colors }
 }
 
+spec fn misses_up_to(end: Int, forecast: Forecast, colors: [Int]) -> Int {
+  range_list(0, end)
+    .sum(at => (colors[at] - forecast.colors[at]) * (colors[at] - forecast.colors[at]))
+}
+
 // The colors may be those of the first seasons only.
 fn squared_misses(forecast: Forecast, colors: [Int]) -> Int {
+  claim result == misses_up_to(colors.size, forecast, colors)
+
   var total = 0
   for at, color in colors {
+    invariant total == misses_up_to(at, forecast, colors)
+
     miss = color - forecast.colors[at]
     total += miss * miss
   }
@@ -87,9 +96,41 @@ fn squared_misses(forecast: Forecast, colors: [Int]) -> Int {
   total
 }
 
+spec fn distance(forecast: Forecast, colors: [Int]) -> Int {
+  misses_up_to(colors.size, forecast, colors)
+}
+
+spec fn is_closest(one: Forecast, forecasts: [Forecast], colors: [Int]) -> Bool {
+  every other in forecasts { distance(one, colors) <= distance(other, colors) }
+}
+
 fn closest(forecasts: [Forecast], colors: [Int]) -> List<Theory> {
+  // Every theory that ties for the smallest sum is kept, and no other.
+  claim every one in forecasts {
+    if is_closest(one, forecasts, colors) { result.has(one.theory) }
+  }
+
+  claim every theory in result {
+    any one in forecasts { one.theory == theory and is_closest(one, forecasts, colors) }
+  }
+
   var kept = List<Theory>(), least = Int.max_value()
-  for forecast in forecasts {
+  for at, forecast in forecasts {
+    invariant every one in forecasts[..at] { least <= distance(one, colors) }
+    invariant if at == 0 {
+      least == Int.max_value()
+    } else {
+      any one in forecasts[..at] { distance(one, colors) == least }
+    }
+
+    invariant every one in forecasts[..at] {
+      if distance(one, colors) == least { kept.has(one.theory) }
+    }
+
+    invariant every theory in kept {
+      any one in forecasts[..at] { one.theory == theory and distance(one, colors) == least }
+    }
+
     misses = squared_misses(forecast, colors)
     if misses < least {
       least = misses
@@ -104,6 +145,18 @@ fn closest(forecasts: [Forecast], colors: [Int]) -> List<Theory> {
 
 // A verdict is left open unless all of the theories give it.
 fn consensus(theories: [Theory]) -> Theory {
+  claim every treatment: Treatment {
+    every role: Role {
+      (result.role_of(treatment) == role)
+        == (theories.size > 0 and (every theory in theories { theory.role_of(treatment) == role }))
+    }
+  }
+
+  claim every shelf: Shelf {
+    (result.sunny == shelf)
+      == (theories.size > 0 and (every theory in theories { theory.sunny == shelf }))
+  }
+
   var agreed = theories.first() else return Theory {}
   for treatment in Treatment.all {
     role = agreed.role_of(treatment)
@@ -115,5 +168,17 @@ fn consensus(theories: [Theory]) -> Theory {
 }
 
 pub fn conclude(forecasts: [Forecast], colors: [Int]) -> Theory {
+  require every one in forecasts { colors.size <= one.colors.size }
+
+  // A lab never settles a verdict that one of its closest theories would dispute.
+  claim every one in forecasts {
+    if is_closest(one, forecasts, colors) {
+      (result.sunny is none or result.sunny == one.theory.sunny)
+        and (every each: Treatment {
+          result.role_of(each) is none or result.role_of(each) == one.theory.role_of(each)
+        })
+    }
+  }
+
   consensus(closest(forecasts, colors))
 }

@@ -103,3 +103,19 @@ pub fn Replication.appraisal(self) -> Appraisal {
     if is_solved { :lucky } else { :shaky }
   }
 }
+
+// Each lab is counted exactly once, overall and on each verdict.
+pub proof fn every_lab_counts_once(found: Replication, question: Question) {
+  claim found.labs_that(:solved) + found.labs_that(:unsure) + found.labs_that(:misled) == 100
+  claim found.labs_with(question, :right)
+      + found.labs_with(question, :open)
+      + found.labs_with(question, :wrong)
+    == 100
+}
+
+// Whatever two players said or loaded, the same seasons on the same reef give them the same labs.
+pub proof fn same_for_everyone(mine: Game, yours: Game) {
+  require mine.answers() is not none and identical(mine.answers(), yours.answers())
+  require identical(mine.plans, yours.plans)
+  claim identical(replicate(mine), replicate(yours))
+}
