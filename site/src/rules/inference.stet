@@ -123,6 +123,7 @@ fn closest(forecasts: [Forecast], colors: [Int]) -> List<Theory> {
       any one in forecasts[..at] { distance(one, colors) == least }
     }
 
+    // `kept` has all of the theories so far that tie for `least`, and no others.
     invariant every one in forecasts[..at] {
       if distance(one, colors) == least { kept.has(one.theory) }
     }
