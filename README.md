@@ -15,10 +15,17 @@ It's written in Stet, whose pages are experimental. It has been tried only in Ch
     stet prove
     stet release        # writes the site to site/dist
 
+## A question for the owner
+
+**Should an earlier season answer a warning of identical assignments too?** The ticket on answered warnings can be read that way, for treatments that are "tangled" or "in no tank". But SPEC.md says that the planner warns *whenever* assignments are identical, and the ticket doesn't name that rule, so it's kept. A student who leaves out just Snails in season 2 isn't warned. One who leaves out Snails and Chill is still told that they have identical assignments, and Run asks. To change that, change the sentence in SPEC.md first.
+
 ## The rules
 
 - Each tank gives exactly one result per season, and rearranging the display never rerolls it.
-- The planner warns whenever two treatments, or a treatment and a shelf, have identical assignments.
+- The planner warns whenever two treatments, or a treatment and a shelf, have identical assignments, whatever earlier seasons did.
+- A warning that no earlier season has answered is always shown, and its plan is run only after a yes.
+- The question before a run has just the warnings that the planner shows.
+- What counts as answered goes by the plans that were run, and never by results or verdicts, so it gives no answer away.
 - The true effects stay fixed throughout a game.
 - Every result has natural variation of its own.
 - The same number gives everyone the same reef, in every version of the page.
@@ -32,6 +39,7 @@ The owner has settled these:
 - New reef has no undo. It erases the last game, even a finished one, and its dialog says so.
 - The notebook's ± is two standard errors, and the notebook says so.
 - A save that can't be read gives way to a new game, and the page says so. The new game is kept from its first move, and until then the old text is left as it is.
+- At the ending, a verdict that was left open has a question mark, as a lab's open one does, and earns no point.
 - It's a known limit that if two tabs save within a few milliseconds, one move can be lost, even a season.
 
 Where the brief is silent, these were chosen:
@@ -42,6 +50,14 @@ Where the brief is silent, these were chosen:
 - All of a browser's tabs play one game. If one tab changes anything while a second is asking to run a season or treat the reef, a yes there does nothing, and says so.
 - With the theory subtracted, the logbook has each result's leftover too. The CSV has only the results.
 - A season with no tank treated has a heading of its own. That goes by the plan alone, so it gives no answer away.
+
+### Answered warnings
+
+- The planner leaves out a warning that any one earlier season of this game has answered, and Run neither counts it nor asks about it. The others keep their words and their order.
+- A warning that a treatment is in no tank, or in every tank, is answered by a season that had it in some tanks but not all.
+- A warning of exact opposites is answered by a season that separated the two, which means that they were neither identical nor exact opposites in it. So a season that had just one of them in no tank can count.
+- A warning of identical assignments is never left out, even for treatments that are in no tank or in every tank.
+- If there were warnings and none is left, the green note reads "No warnings. Earlier seasons answer what this one can't.", and Run starts the season at once.
 
 ### The hundred labs
 
