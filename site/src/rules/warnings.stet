@@ -94,13 +94,13 @@ fn twins_of(plan: Plan, factor: Factor) -> List<Factor> {
   factors.filter(other => are_identical(plan, factor, other))
 }
 
-pub fn are_identical(plan: Plan, a: Factor, b: Factor) -> Bool {
+fn are_identical(plan: Plan, a: Factor, b: Factor) -> Bool {
   claim result == are_in_same_tanks(plan, a, b)
 
   every tank in 0..tank_count { plan.assigns(a, tank) == plan.assigns(b, tank) }
 }
 
-pub fn are_opposite(plan: Plan, a: Factor, b: Factor) -> Bool {
+fn are_opposite(plan: Plan, a: Factor, b: Factor) -> Bool {
   every tank in 0..tank_count { plan.assigns(a, tank) != plan.assigns(b, tank) }
 }
 
@@ -126,4 +126,25 @@ fn warnings_about(plan: Plan, treatment: Treatment) -> List<Warning> {
       .filter(other => are_opposite(plan, factor, other))
       .map(other => Warning.opposite(factor, other))
   }
+}
+
+// The warnings that the planner shows and Run asks about. `earlier` has the plans that have been
+// run. This is given no result or verdict, so it can't give an answer away.
+pub fn unanswered_warnings(plan: Plan, earlier: [Plan]) -> List<Warning> {
+  warnings(plan).filter(warning => not is_answered(warning, earlier))
+}
+
+fn is_answered(warning: Warning, earlier: [Plan]) -> Bool {
+  match warning {
+    // The brief has the planner warn whenever assignments are identical, in any season.
+    :identical(_) => false
+    :opposite(a, b) => were_separated(earlier, a, b)
+    :unused(treatment) | :everywhere(treatment) => {
+      earlier.any(plan => 0 < plan.tanks_with(treatment) < tank_count)
+    }
+  }
+}
+
+pub fn were_separated(plans: [Plan], a: Factor, b: Factor) -> Bool {
+  plans.any(plan => not are_identical(plan, a, b) and not are_opposite(plan, a, b))
 }

@@ -1,7 +1,7 @@
 // Turns what the rules find into sentences.
 import ../rules/lab { Factor }
 import ../rules/plan { Plan }
-import ../rules/warnings { Warning, are_identical, are_opposite }
+import ../rules/warnings { Warning, were_separated }
 
 pub fn join_with_and(names: [Text]) -> Text {
   last = names.last() else return ""
@@ -44,10 +44,6 @@ pub fn reason(warning: Warning, plan: Plan, earlier: [Plan]) -> Text {
     :unused(_) => "This season won't test it."
     :everywhere(_) => "This season has no tank without it to compare."
   }
-}
-
-fn were_separated(plans: [Plan], a: Factor, b: Factor) -> Bool {
-  plans.any(plan => not are_identical(plan, a, b) and not are_opposite(plan, a, b))
 }
 
 fn reassurance(is_settled: Bool) -> Str {
