@@ -16,8 +16,11 @@ Planned is json.Json
 
 // Opens the calm reef with the seasons before this one run, and this plan ready in the tanks.
 pub fn open_planned(season: Season, draft: Plan) -> BrowserTab {
-  game = game_of(calm_world(), three_plans()[..season])
-  open_save(json.encode(Planned { game, draft }))
+  open_planned_after(three_plans()[..season], draft)
+}
+
+pub fn open_planned_after(earlier: [Plan], draft: Plan) -> BrowserTab {
+  open_save(json.encode(Planned { game: game_of(calm_world(), earlier), draft }))
 }
 
 pub fn open_save(text: Str) -> BrowserTab {

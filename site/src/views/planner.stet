@@ -3,12 +3,12 @@ import icons { Icon }
 import math
 import ../rules/lab { Treatment, pairs, treatment_count }
 import ../rules/plan { Plan, can_test }
-import ../rules/warnings { warnings }
+import ../rules/warnings { unanswered_warnings, warnings }
 import ./marks { icon_of }
 import ./wording { headline, reason }
 
 pub view Warnings(plan: Plan, earlier: List<Plan>) {
-  live found = warnings(plan)
+  live found = unanswered_warnings(plan, earlier)
 
   <div class="warnings" role="status">
     for index, warning in @found key index {
@@ -20,7 +20,14 @@ pub view Warnings(plan: Plan, earlier: List<Plan>) {
     if @found.is_empty() {
       <div class="clear">
         <Icon name={icons.circle_check}/>
-        <p><b>"No warnings."</b> " Each treatment has a pattern of its own."</p>
+        <p>
+          <b>"No warnings."</b>
+          if warnings(plan).is_empty() {
+            " Each treatment has a pattern of its own."
+          } else {
+            " Earlier seasons answer what this one can't."
+          }
+        </p>
       </div>
     }
   </div>

@@ -1,6 +1,9 @@
 import random
 import test_tabs { BrowserTab, css, open_tab }
-import ../player { fill, give, mix_in, open_calm_reef, open_notebook, open_planned }
+import ../player {
+  fill, give, mix_in, name_all, open_calm_reef, open_notebook, open_planned, open_planned_after,
+  start_reef,
+}
 import ../rules/examples { Pattern, balanced_rows, plan_of }
 import ../rules/lab { Season }
 
@@ -85,9 +88,17 @@ const names: [Str; 10] = [
   "the top shelf", "the middle shelf", "the bottom shelf",
 ]
 
+// A row for each of the ten names.
+fn model_rows(patterns: [Pattern]) -> List<Text> {
+  (patterns + [Pattern.top, :middle, :bottom]).map(pattern => "{pattern.row}")
+}
+
+fn reversed(row: Str) -> Text { row.replace("x", "o").replace(".", "x").replace("o", ".") }
+
 // What the planner should say, worked out from the rows as text, with none of the rules' code.
-fn model_headlines(patterns: [Pattern]) -> List<Text> {
-  rows = (patterns + [Pattern.top, :middle, :bottom]).map(pattern => pattern.row)
+fn model_headlines(patterns: [Pattern], earlier: [[Pattern; 7]]) -> List<Text> {
+  rows = model_rows(patterns)
+  past = earlier.map(season => model_rows(season))
   var identical = List<Text>(), others = List<Text>()
   for at, row in rows[..7] {
     twins = List.filled_by(10, other => other).filter(other => rows[other] == row)
@@ -96,14 +107,15 @@ fn model_headlines(patterns: [Pattern]) -> List<Text> {
       identical.push("{leading} and {names[twins[twins.size - 1]]} have identical assignments.")
     }
 
+    was_tried = past.any(then => then[at].has('x') and then[at].has('.'))
     if not row.has('x') {
-      if twins.size == 1 { others.push("{names[at]} isn't in any tank.") }
+      if twins.size == 1 and not was_tried { others.push("{names[at]} isn't in any tank.") }
     } else if not row.has('.') {
-      if twins.size == 1 { others.push("{names[at]} is in every tank.") }
+      if twins.size == 1 and not was_tried { others.push("{names[at]} is in every tank.") }
     } else {
-      reversed = row.replace("x", "o").replace(".", "x").replace("o", ".")
       for other in at + 1..10 {
-        if rows[other] == reversed {
+        were_apart = past.any(then => then[other] != then[at] and then[other] != reversed(then[at]))
+        if rows[other] == reversed(row) and not were_apart {
           others.push("{names[at]} and {names[other]} are exact opposites.")
         }
       }
@@ -115,23 +127,156 @@ fn model_headlines(patterns: [Pattern]) -> List<Text> {
 
 fn plan_from(patterns: [Pattern]) -> Plan { plan_of(patterns.map(pattern => pattern.row)) }
 
-test "the planner's list is just what a plain model says" (patterns: [Pattern; 7]) {
-  expect warnings(plan_from(patterns)).map(headline) == model_headlines(patterns)
+test "the planner's list is just what a plain model says" (
+  patterns: [Pattern; 7],
+  first: [Pattern; 7],
+  second: [Pattern; 7],
+) {
+  plan = plan_from(patterns)
+  expect warnings(plan).map(headline) == model_headlines(patterns, [])
+
+  // Seasons that are drawn afresh answer most warnings, so a repeat of this plan is tried too.
+  histories: List<List<[Pattern; 7]>> = [
+    [],
+    [first],
+    [first, second],
+    [patterns],
+    [patterns, first],
+  ]
+  for earlier in histories {
+    expect unanswered_warnings(plan, earlier.map(season => plan_from(season))).map(headline)
+      == model_headlines(patterns, earlier)
+  }
 }
 
 test "in every season, the page shows and asks about what the model says" {
   set_time_limit(120s)
   season = each(0, 1, 2)
   var rng = random.stream(each(0..8), season)
-  patterns = List.filled_by(7, _ => Pattern.all[rng.below(Pattern.all.size)])
-  expect_warnings(open_planned(season, plan_from(patterns)), season, model_headlines(patterns))
+  var patterns = [Pattern.nowhere; 7]
+  for edit pattern in patterns { pattern = Pattern.all[rng.below(Pattern.all.size)] }
+
+  // Each earlier season differs in a few treatments, so it answers some warnings and not others.
+  var earlier = List.filled(season, patterns)
+  for edit then in earlier {
+    for _ in 0..3 {
+      then[rng.below(7)] = Pattern.all[rng.below(Pattern.all.size)]
+    }
+  }
+
+  tab = open_planned_after(earlier.map(then => plan_from(then)), plan_from(patterns))
+  expect_warnings(tab, season, model_headlines(patterns, earlier))
 }
 
 test "a very long list of warnings is shown in full" {
   patterns: [Pattern; 7] = [:top, :top, :top, :not_top, :not_top, :not_top, :not_top]
-  expected = model_headlines(patterns)
+  expected = model_headlines(patterns, [patterns, patterns])
   expect expected.size == 18
-  expect_warnings(open_planned(2, plan_from(patterns)), 2, expected)
+  plan = plan_from(patterns)
+  expect_warnings(open_planned_after([plan, plan], plan), 2, expected)
+}
+
+const answered_note = "No warnings. Earlier seasons answer what this one can't."
+const every_tank = "xxxx xxxx xxxx"
+
+fn notes(tab: BrowserTab) -> List<Text> { tab.texts(css(".warnings p")) }
+
+// One treatment at a time, except that these treatments get other tanks.
+fn singly_but(changes: [(Treatment, Str)]) -> Plan {
+  var rows: [Str; 7] = ["x", ".x", "..x", "...x", ".... x", ".... .x", ".... ..x"]
+  for (treatment, row) in changes { rows[Int(treatment)] = row }
+  plan_of(rows)
+}
+
+test "a treatment that season 1 tried can be left out of season 2 with no question" {
+  tab = open_calm_reef()
+  fill(tab, "One treatment at a time")
+  tab.click("Run season 1")
+  tab.click("Plan season 2")
+  fill(tab, "One treatment at a time")
+  give(tab, "Snails", "A3")
+  expect notes(tab) == [answered_note] and tab.count(css(".warnings .clear")) == 1
+  tab.click("Tank A3")
+  expect notes(tab) == ["No warnings. Each treatment has a pattern of its own."]
+  tab.click("Tank A3")
+  expect_warnings(tab, 1, [])
+}
+
+test "no tank and every tank stay answered after a reload, and in a second tab" {
+  plan = singly_but([(:snails, ""), (:moonlight, every_tank)])
+  tabs = [open_planned_after([singly_but([])], plan), open_tab("/")]
+  expect notes(tabs[0]) == [answered_note]
+  tabs[0].reload()
+  tab = tabs[each(0, 1)]
+  expect notes(tab) == [answered_note]
+  expect_warnings(tab, 1, [])
+}
+
+test "opposites that season 1 separated aren't warned of" {
+  plan =
+    singly_but([(:shade, "xxxx xxxx"), (:minerals, "xx.. xx.. xx.."), (:chill, "..xx ..xx ..xx")])
+  expect warnings(plan).map(headline) == [
+    "Shade and the bottom shelf are exact opposites.",
+    "Minerals and Chill are exact opposites.",
+  ]
+  tab = open_planned_after([singly_but([])], plan)
+  expect notes(tab) == [answered_note]
+  expect_warnings(tab, 1, [])
+}
+
+test "Run counts and asks about only the warning that's unanswered" {
+  tab = open_planned_after([], singly_but([(:snails, "")]))
+  expect_warnings(tab, 0, ["Snails isn't in any tank."])
+  tab.click("Plan season 2")
+  fill(tab, "Repeat last season")
+  give(tab, "Moonlight", "A1 A2 A3 A4 B1 B2 B4 C1 C2 C3 C4")
+  expect tab.count(css(".gear.moonlight")) == 12
+  expect notes(tab) == ["Snails isn't in any tank. This season won't test it."]
+  expect_warnings(tab, 1, ["Snails isn't in any tank."])
+}
+
+test "opposites that no season has separated are still warned of" {
+  plan = singly_but([(:shade, "xxxx xxxx")])
+  tab = open_planned_after([plan], plan)
+  warning = "Shade and the bottom shelf are exact opposites."
+  expect notes(tab) == ["{warning} If one helps, it will look as if the other harms."]
+  expect_warnings(tab, 1, [warning])
+}
+
+test "a season with a treatment in every tank doesn't answer one with it in none" {
+  tab = open_planned_after([singly_but([(:snails, every_tank)])], singly_but([(:snails, "")]))
+  expect_warnings(tab, 1, ["Snails isn't in any tank."])
+}
+
+test "season 1 answers for season 3, but not for a new game on the same reef" {
+  tab = open_planned_after([singly_but([])], singly_but([(:snails, "")]))
+  expect_warnings(tab, 1, [])
+  tab.click("Plan season 3")
+  fill(tab, "Repeat last season")
+  expect notes(tab) == [answered_note]
+  expect_warnings(tab, 2, [])
+
+  expect tab.is_visible("Reef 1")
+  start_reef(tab, "1")
+  fill(tab, "One treatment at a time")
+  give(tab, "Snails", "A3")
+  expect_warnings(tab, 0, ["Snails isn't in any tank."])
+}
+
+test "two treatments that are left out are still identical, though season 1 tried both" {
+  plan = singly_but([(:snails, ""), (:chill, ""), (:moonlight, every_tank)])
+  tab = open_planned_after([singly_but([])], plan)
+  expect_warnings(tab, 1, ["Snails and Chill have identical assignments."])
+}
+
+test "verdicts neither answer a warning nor bring one back" {
+  plan = singly_but([(:snails, ""), (:moonlight, every_tank)])
+  tab = open_planned_after([singly_but([(:snails, "")])], plan)
+  tab.click("Notebook")
+  name_all(tab)
+  tab.type("Verdict on Moonlight", each("Not sure", "Harms"))
+  tab.click("Tanks")
+  expect_warnings(tab, 1, ["Snails isn't in any tank."])
 }
 
 test "the web counts the pairs that overlap" {

@@ -37,10 +37,7 @@ pub fn reason(warning: Warning, plan: Plan, earlier: [Plan]) -> Text {
 
       "This season can't tell which of them changed the color." + reassurance(is_settled)
     }
-    :opposite(a, b) => {
-      "If one helps, it will look as if the other harms."
-        + reassurance(were_separated(earlier, a, b))
-    }
+    :opposite(_, _) => "If one helps, it will look as if the other harms."
     :unused(_) => "This season won't test it."
     :everywhere(_) => "This season has no tank without it to compare."
   }
