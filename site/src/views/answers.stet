@@ -4,7 +4,9 @@ import ../rules/debrief { Lesson, lessons, right_verdicts, verdict_count }
 import ../rules/game { Game }
 import ../rules/lab { Mix, Treatment }
 import ../rules/theory { Theory }
+import ../rules/verdicts { Grade, grade }
 import ../rules/world { World, sun_gain }
+import ./conclusion { icon_for }
 import ./marks { Mark }
 import ./wording { factor_name, join_with_and, signed, whole }
 
@@ -22,12 +24,18 @@ pub view Answers(world: World, game: Game, theory: Theory, children: view()) {
             answer={world.role_of(treatment).label}
             size={true_size(world, treatment)}
             guess={theory.role_of(treatment)?.label}
+            given={grade(world, theory, :role(treatment))}
           />
         </li>
       }
       <li class="sun">
         <b><span class="mark"><Icon name={icons.sun}/></span>"Sunny shelf"</b>
-        <Truth answer={world.sunny.label} size="+{sun_gain}" guess={theory.sunny?.label}/>
+        <Truth
+          answer={world.sunny.label}
+          size="+{sun_gain}"
+          guess={theory.sunny?.label}
+          given={grade(world, theory, :sunny)}
+        />
       </li>
     </ul>
     <h3>"What your design did"</h3>
@@ -43,13 +51,13 @@ pub view Answers(world: World, game: Game, theory: Theory, children: view()) {
   </section>
 }
 
-view Truth(answer: Str, size: Str, guess: Str?) {
+view Truth(answer: Str, size: Str, guess: Str?, given: Grade) {
   <p class="truth">{answer} " " <strong>{size}</strong></p>
-  <p class="guess" class.right={guess == answer}>
-    <Icon name={if guess == answer { icons.check } else { icons.x }}/>
+  <p class="guess" class.right={given == :right}>
+    <Icon name={icon_for(given)}/>
     match guess {
       none => "Left open"
-      some(said) => if said == answer { "Right" } else { "You said: {said}" }
+      some(said) => if given == :right { "Right" } else { "You said: {said}" }
     }
   </p>
 }

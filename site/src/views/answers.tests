@@ -1,8 +1,10 @@
-import test_tabs { css }
-import ../player { fill, name_all, open_calm_reef, open_game, open_notebook, treat_reef }
+import test_tabs { BrowserTab, css }
+import ../player {
+  fill, name_all, open_calm_reef, open_game, open_notebook, treat_reef, wait_for_labs,
+}
 import ../rules/examples { balanced_rows, calm_world, game_of, plan_of }
 import ../rules/lab { Pair }
-import ../rules/plan { Plan }
+import ../rules/plan { Plan, one_at_a_time }
 
 with test_tabs
 
@@ -30,6 +32,34 @@ test "the answers give each true effect, and mark the player's verdicts" {
     "Current and the middle shelf changed in step in every season, so no result could tell them apart.",
     "The sunny shelf made Current look 10 points better than it is. Spreading a treatment evenly over the shelves cancels that out.",
   ]
+}
+
+// Icons have no text, so one is known by the last stroke of its drawing.
+fn icon_in(tab: BrowserTab, selector: Str) -> Text {
+  tab.attribute(css("{selector} svg path:last-of-type"), "d") else panic("there's no icon")
+}
+
+test "a verdict that was left open has the labs' question mark, and earns no point" {
+  tab = open_game(game_of(World(2718), [one_at_a_time()]))
+  tab.click("Reef")
+  tab.type("Verdict on Moonlight", "Helps alone")
+  tab.type("Verdict on Snails", "Helps alone")
+  treat_reef(tab, "")
+  expect tab.is_visible("You got 1 of 8 verdicts right")
+  expect tab.texts(css(".guess")) == [
+    "Left open", "Left open", "You said: Helps alone", "Left open", "Left open", "Left open",
+    "Right", "Left open",
+  ]
+
+  // Lab 2 has a verdict of each kind.
+  wait_for_labs(tab)
+  tab.click("Lab 2: misled")
+  tick = icon_in(tab, ".chosen li:nth-child(7) .grade.right")
+  cross = icon_in(tab, ".chosen li:nth-child(6) .grade.wrong")
+  query = icon_in(tab, ".chosen li:nth-child(1) .grade.open")
+  expect tick != cross and cross != query and query != tick
+  expect List.filled_by(8, at => icon_in(tab, ".answers li:nth-child({at + 1}) .guess"))
+    == [query, query, cross, query, query, query, tick, query]
 }
 
 test "someone who changed one thing at a time is told why they missed the pair" {

@@ -40,7 +40,7 @@ fn answer_to(question: Question, theory: Theory) -> Str? {
   }
 }
 
-table icon_for(given: Grade) -> icons.Drawing {
+pub table icon_for(given: Grade) -> icons.Drawing {
   :right => icons.check
   :open  => icons.circle_question_mark
   :wrong => icons.x
