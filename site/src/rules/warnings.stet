@@ -128,13 +128,44 @@ fn warnings_about(plan: Plan, treatment: Treatment) -> List<Warning> {
   }
 }
 
+spec fn is_in_some_but_not_all(plan: Plan, treatment: Treatment) -> Bool {
+  not is_true_of(plan, :unused(treatment)) and not is_true_of(plan, :everywhere(treatment))
+}
+
+spec fn separates(plan: Plan, a: Factor, b: Factor) -> Bool {
+  not are_in_same_tanks(plan, a, b) and not is_true_of(plan, :opposite(a, b))
+}
+
+spec fn answers(past: Plan, warning: Warning) -> Bool {
+  match warning {
+    :identical(_) => false
+    :opposite(a, b) => separates(past, a, b)
+    :unused(treatment) | :everywhere(treatment) => is_in_some_but_not_all(past, treatment)
+  }
+}
+
 // The warnings that the planner shows and Run asks about. `earlier` has the plans that have been
 // run. This is given no result or verdict, so it can't give an answer away.
 pub fn unanswered_warnings(plan: Plan, earlier: [Plan]) -> List<Warning> {
+  // Just the answered warnings are left out, and the others keep their order.
+  claim result == warnings(plan).filter(warning => not earlier.any(past => answers(past, warning)))
+  claim if earlier.is_empty() { result == warnings(plan) }
+
+  // The brief's rule holds of what's shown, whatever the earlier seasons were.
+  claim every a in factors {
+    every b in factors {
+      a == b
+        or are_in_same_tanks(plan, a, b)
+          == result.any(warning => warning is :identical(group) and group.has(a) and group.has(b))
+    }
+  }
+
   warnings(plan).filter(warning => not is_answered(warning, earlier))
 }
 
 fn is_answered(warning: Warning, earlier: [Plan]) -> Bool {
+  claim result == earlier.any(past => answers(past, warning))
+
   match warning {
     // The brief has the planner warn whenever assignments are identical, in any season.
     :identical(_) => false
@@ -147,4 +178,45 @@ fn is_answered(warning: Warning, earlier: [Plan]) -> Bool {
 
 pub fn were_separated(plans: [Plan], a: Factor, b: Factor) -> Bool {
   plans.any(plan => not are_identical(plan, a, b) and not are_opposite(plan, a, b))
+}
+
+// Nobody gets the green note while there's a treatment that no season has compared.
+pub proof fn untried_is_warned_of(plan: Plan, earlier: [Plan], treatment: Treatment) {
+  require not is_in_some_but_not_all(plan, treatment)
+  require every past in earlier { not is_in_some_but_not_all(past, treatment) }
+  claim not unanswered_warnings(plan, earlier).is_empty()
+
+  prove is_covered(plan, treatment, warnings(plan))
+}
+
+// Nor while a treatment that this season compares is tangled with something in every season.
+pub proof fn tangled_is_warned_of(
+  plan: Plan,
+  earlier: [Plan],
+  treatment: Treatment,
+  other: Factor,
+) {
+  spec factor = Factor.treatment(treatment)
+
+  require other != factor and is_in_some_but_not_all(plan, treatment)
+  require not separates(plan, factor, other)
+  require every past in earlier { not separates(past, factor, other) }
+
+  claim not unanswered_warnings(plan, earlier).is_empty()
+
+  if not are_in_same_tanks(plan, factor, other) {
+    // Opposites are named once, in the order of the list of factors.
+    if other is :treatment(first) and Int(first) < Int(treatment) {
+      prove is_covered(plan, first, warnings(plan))
+      prove factors[Int(first) + 1..].has(factor)
+      prove warnings(plan).has(:opposite(other, factor))
+      prove every past in earlier { not answers(past, :opposite(other, factor)) }
+      prove unanswered_warnings(plan, earlier).has(:opposite(other, factor))
+    } else {
+      prove is_covered(plan, treatment, warnings(plan))
+      prove factors[Int(treatment) + 1..].has(other)
+      prove warnings(plan).has(:opposite(factor, other))
+      prove unanswered_warnings(plan, earlier).has(:opposite(factor, other))
+    }
+  }
 }
