@@ -15,9 +15,11 @@ It's written in Stet, whose pages are experimental. It has been tried only in Ch
     stet prove
     stet release        # writes the site to site/dist
 
-## A question for the owner
+## Questions for the owner
 
 **Should an earlier season answer a warning of identical assignments too?** The ticket on answered warnings can be read that way, for treatments that are "tangled" or "in no tank". But SPEC.md says that the planner warns *whenever* assignments are identical, and the ticket doesn't name that rule, so it's kept. A student who leaves out just Snails in season 2 isn't warned. One who leaves out Snails and Chill is still told that they have identical assignments, and Run asks. To change that, change the sentence in SPEC.md first.
+
+**Should a treatment in no tank and one in every tank count as exact opposites?** The planner has always warned of each alone, and each is now answered alone. So if Shade and Chill are exact opposites in season 1, and season 2 has Shade in no tank and Chill in all twelve, it gets the green note, though no season has separated them.
 
 ## The rules
 
@@ -45,7 +47,7 @@ The owner has settled these:
 Where the brief is silent, these were chosen:
 
 - A tank's color is 25, plus its treatments' effects, plus 10 on the sunny shelf, plus luck of up to 12 either way. Nothing carries over from one season to the next. The reef has no sun and no luck.
-- Treatments that are in no tank count as identical, so an empty plan has a warning. The planner also warns of exact opposites, and of a treatment that's in every tank or none, unless it's already named as identical to another. A plan with warnings can still be run, once you confirm it.
+- Treatments that are in no tank count as identical, so an empty plan has a warning. The planner also warns of exact opposites, and of a treatment that's in every tank or none, unless it's already named as identical to another. A plan with unanswered warnings can still be run, once you confirm it.
 - The reef can be treated after any season. That ends the game.
 - All of a browser's tabs play one game. If one tab changes anything while a second is asking to run a season or treat the reef, a yes there does nothing, and says so.
 - With the theory subtracted, the logbook has each result's leftover too. The CSV has only the results.
@@ -79,7 +81,9 @@ These are about the code in site/src/rules.
 - Only running a season or treating the reef changes the game. Each is accepted just when the rules allow it and the save is still the one that it was asked about. A season uses the plan that's in the tanks, and the reef gets the latest verdicts and recipe. No move overloads the boat.
 - Each move makes the change that was asked for, and leaves the rest of the plan, the verdicts and the boat alone. Running a season empties the plan, and naming a pair takes the place of the last one.
 - Rearranging a season's tanks puts them in the chosen order, and never changes, drops or repeats a result.
-- The planner's list calls two treatments, or a treatment and a shelf, identical when they're in just the same tanks, and only then. Its other warnings are never false alarms, and none of them is missing. A treatment that's in every tank or none gets that warning or is called identical to another, and the proof doesn't ask that it's called an opposite too.
+- Before any is left out as answered, the planner's list calls two treatments, or a treatment and a shelf, identical when they're in just the same tanks, and only then. Its other warnings are never false alarms, and none of them is missing. A treatment that's in every tank or none gets that warning or is called identical to another, and the proof doesn't ask that it's called an opposite too.
+- Given the earlier plans, the list leaves out just the warnings that one of them has answered, and keeps the others in order. With no earlier plan it leaves out none, and it never leaves out identical assignments.
+- A warning is left whenever there's a treatment that no season, counting the planned one, has in some tanks but not all. So is one if the plan has a treatment in some tanks but not all, and no season separates it from some other treatment or shelf.
 - A tank's color is 25, plus its mix's effect, plus 10 on the sunny shelf, plus the luck of that tank and season, and is always from 0 to 100. How the luck is drawn is only tested.
 - A mix of treatments adds the same amount in every tank, in every season and on the reef. Each treatment does what its role says, and the size of its effect depends on no other treatment but its partner. Every reef has the promised number of each role.
 - No recipe beats the one that's called best, and that one fits on the boat. A reef counts as 100% restored only for a recipe that's as good.
@@ -93,7 +97,7 @@ These are about the code in site/src/rules.
 These are in site/src/app.stet, and cover every handler on the page, including any that's added later. They rest on Stet's experimental model of a page.
 
 - While there is a save that can be read, only the New reef dialog can start another game. Every other save goes through `session.play`. That applies a move to the saved game, and that it does nothing else to the save is only tested.
-- In every season, a plan that has a warning is run only after a yes, and the reef is treated only after one. Which question was asked, and what it says, is only tested.
+- In every season, a plan that has a warning which this game's earlier seasons haven't answered is run only after a yes, and the reef is treated only after one. Which question was asked, and what it says, is only tested.
 
 ## What's checked as the page runs
 
@@ -102,7 +106,7 @@ These are in site/src/app.stet, and cover every handler on the page, including a
 
 ## What's only tested
 
-- All that the page draws and says. In each of the three seasons, the warnings and the question before a run are compared with a plain model. Whole games are played through the page, in one tab and in two, and their results are read back.
+- All that the page draws and says. In each of the three seasons, the warnings that are shown and the question before a run are compared with a plain model, which knows the earlier seasons. The two green notes, and the ending's ticks, crosses and question marks, are read from the page. Whole games are played through the page, in one tab and in two, and their results are read back.
 - That a number always gives the same reef. A fingerprint pins all 9,999, and reef 314's 36 results are read from the page. If one of those tests fails, teachers' answers have become wrong, so mend the code and not the test.
 - That each of a game's 36 results has luck, which over all the reefs is even-handed, as large as the page says and uncorrelated with the others'.
 - That the page's text gives away no answer until the reef is treated. Two reefs that have different answers and the same results read just the same.

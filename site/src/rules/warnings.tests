@@ -66,3 +66,10 @@ test "identical assignments are warned of, even once an earlier season has separ
   expect warnings(plan) is [:identical(_)]
   expect unanswered_warnings(plan, [plan_with([])]) == warnings(plan)
 }
+
+// README.md asks the owner about this.
+test "no tank and every tank are each answered alone, even for two that were opposites before" {
+  past = plan_with([(:shade, "xx.. xx.. xx.."), (:chill, "..xx ..xx ..xx")])
+  plan = plan_with([(:shade, ""), (:chill, "xxxx xxxx xxxx")])
+  expect unanswered_warnings(plan, [past]) == []
+}
