@@ -73,31 +73,53 @@ Where the brief is silent, these were chosen:
 
 ## What's proved
 
-These are about the code in site/src/rules.
+Most of the proofs are about the rules' code, in site/src/rules. That the page hands that code the right things, and shows its answers faithfully, is only tested.
 
-- A game has exactly one result for each tank in each season that has been run. Seasons are run once each, in order, and there are at most three.
-- No move changes a game's true effects, its luck or an earlier result. Once the reef is treated, no move changes the game at all.
-- A game hands over its answers just when the reef has been treated, and the compiler keeps the views from reading them any sooner. A view could still work them out on purpose, as from the reef's number, and that none does is only tested, on the page's text.
-- Only running a season or treating the reef changes the game. Each is accepted just when the rules allow it and the save is still the one that it was asked about. A season uses the plan that's in the tanks, and the reef gets the latest verdicts and recipe. No move overloads the boat.
-- Each move makes the change that was asked for, and leaves the rest of the plan, the verdicts and the boat alone. Running a season empties the plan, and naming a pair takes the place of the last one.
+### The game
+
+A *move* is changing the plan, running a season, giving a verdict, loading or unloading the boat, or treating the reef. Starting a new reef isn't one.
+
+- Each tank has exactly one result for each season that has been run. Seasons are run once each, in order, and there are at most three.
+- No move changes the true effects, the luck or an earlier result. Once the reef is treated, no move changes the seasons, or the verdicts and recipe that were handed in.
+- Running a season or treating the reef goes ahead just when the rules allow it, and the save hasn't changed since the player was asked. The season uses the plan that's in the tanks, and the reef gets the latest verdicts and recipe.
+- Each move saves the change that it's given, and leaves the player's other work alone, except that running a season empties the plan and naming a pair replaces the last one. Working out the new plan, after a press on a tank, Scatter, Fill or Undo, is only tested.
+- The boat is never overloaded.
 - Rearranging a season's tanks puts them in the chosen order, and never changes, drops or repeats a result.
-- Before any is left out as answered, the planner's list calls two treatments, or a treatment and a shelf, identical when they're in just the same tanks, and only then. Its other warnings are never false alarms, and none of them is missing. A treatment that's in every tank or none gets that warning or is called identical to another, and the proof doesn't ask that it's called an opposite too.
-- Given the earlier plans, the list leaves out just the warnings that one of them has answered, and keeps the others in order. With no earlier plan it leaves out none, and it never leaves out identical assignments.
-- A warning is left whenever there's a treatment that no season, counting the planned one, has in some tanks but not all. So is one if the plan has a treatment in some tanks but not all, and no season separates it from some other treatment or shelf.
-- A tank's color is 25, plus its mix's effect, plus 10 on the sunny shelf, plus the luck of that tank and season, and is always from 0 to 100. How the luck is drawn is only tested.
-- A mix of treatments adds the same amount in every tank, in every season and on the reef. Each treatment does what its role says, and the size of its effect depends on no other treatment but its partner. Every reef has the promised number of each role.
-- No recipe beats the one that's called best, and that one fits on the boat. A reef counts as 100% restored only for a recipe that's as good.
+- The game hands over its answers once the reef is treated, and no sooner. The page could still work them out from the reef's number, and that its text gives none away is only tested.
+
+### The planner's warnings
+
+- Two treatments, or a treatment and a shelf, are called identical just when they're in the same tanks, whatever earlier seasons did.
+- The planner also finds every treatment that's in no tank or in every tank, and every pair of exact opposites among the other treatments and the shelves. It raises no false alarm. A treatment that's in no tank or in every tank may be warned of only as identical to another.
+- Just the warnings that an earlier season has answered are left out, and the rest keep their order. Season 1 loses none.
+- There's always a warning if some treatment has never been in some tanks but not all, counting the planned season.
+- There's always a warning if no season, counting the planned one, separates a treatment from some other treatment or shelf. That holds only if the plan has that treatment in some tanks but not all. The owner's second question above is about the case that's left.
+
+### Colors and the score
+
+- A tank's color is 25, plus its treatments' effect, plus 10 on the sunny shelf, plus the luck of that tank and season. It's always from 0 to 100. How the luck is drawn is only tested.
+- A mix of treatments adds the same amount in every tank, in every season and on the reef.
+- Every reef has the promised number of each role. Each treatment does what its role says, and no other treatment but its partner changes its effect.
+- The recipe that's called best can't be beaten, and fits on the boat. Only a recipe that's as good restores the reef 100%.
 - The true theory gets all eight verdicts right, and no other does.
-- A game has labs just when its reef has been treated. Two games with the same reef and seasons have the same labs and figures, whatever their players said or loaded.
-- There are 100 labs, and each is counted exactly once, overall and on each verdict.
-- Of the theories that it's given, a lab keeps just those that have the smallest sum of squared misses, and settles a verdict just when they all agree on it. A theory's prediction for a tank is the one in the rules above. Listing the 1,890 theories, and giving a lab the right tanks and luck, are only tested.
+
+### The labs
+
+The steps of a lab's work are proved one at a time. That they add up to the right figures is only tested. That includes listing the 1,890 theories, giving each lab and the player's own results the right tanks and luck, and putting each lab in the right count.
+
+- A game has labs just when its reef has been treated. Two finished games with the same reef and seasons have the same labs, whatever their players said or loaded.
+- A theory predicts a tank's color as "The hundred labs" says above.
+- Of the theories that it's given, a lab keeps just those that have the smallest sum of squared misses. It never settles a verdict on which they disagree. That it settles all the others is only tested.
 - A verdict is marked right just when it's true, and open just when it wasn't settled. A lab is misled just when a verdict is wrong, and has solved the reef just when it would get full marks.
-- A design counts as sound just when at least 80 labs solved the reef, and the player's luck is judged as the rules above say. The heading's words are only tested.
+- There are 100 labs. The counts of solved, unsure and misled add up to 100, and so do each verdict's counts of right, open and wrong.
+- A design is sound just when its count of solved is at least 80. It's bad luck just when a sound design's own results don't solve the reef, and good luck just when a shaky one's do.
 
-These are in site/src/app.stet, and cover every handler on the page, including any that's added later. They rest on Stet's experimental model of a page.
+### Every control on the page
 
-- While there is a save that can be read, only the New reef dialog can start another game. Every other save goes through `session.play`. That applies a move to the saved game, and that it does nothing else to the save is only tested.
-- In every season, a plan that has a warning which this game's earlier seasons haven't answered is run only after a yes, and the reef is treated only after one. Which question was asked, and what it says, is only tested.
+These are in site/src/app.stet, and cover any control that's added later too. They rest on Stet's experimental model of a page.
+
+- While there's a save that can be read, only the New reef dialog can start another game. Everything else that saves goes through one function, `session.play`. That it does no more than make a move is only tested.
+- A plan that has an unanswered warning is run only after a yes, and the reef is treated only after one. What the question says, and that Run asks none when no warning is left, are only tested.
 
 ## What's checked as the page runs
 
