@@ -1,5 +1,60 @@
 # Reviews
 
+## 2027-01-09, a second review, of commit c6b15df
+
+Two more bugs were found. The code hasn't changed since the first review, below, so its bug and its questions are still open.
+
+### Bug 1: "Subtract my theory" can erase the true pair's bonus
+
+**Input.** Start reef 74, and run this as season 1. It's Overlapping's first plan, and has no warning.
+
+| Treatment | Tanks | Verdict |
+|-|-|-|
+| Shade | A2 A3 B2 B3 C2 C3 | Does nothing |
+| Current | A1 A3 B3 B4 C1 C4 | Helps alone |
+| Snails | A3 A4 B2 B4 C1 C2 | Needs a partner |
+| Plankton | A1 A2 B2 B4 C2 C4 | Harms |
+| Minerals | A1 A2 B1 B3 C1 C2 | Needs a partner |
+| Chill | A3 A4 B1 B3 C2 C4 | Helps alone |
+| Moonlight | A2 A4 B2 B3 C1 C4 | Does nothing |
+
+In the notebook, give those verdicts, and call the bottom shelf sunny. All eight are true. Open "In pairs", and turn on "Subtract my theory".
+
+**The right answer.** The tile for Snails + Minerals should be about +25. The caption says that subtracting "leaves your pair in", and the panel beside it lists "Snails + Minerals +25". Taking that panel's other effects off the colors gives +25 too. The true bonus is +21, and 99 labs solve the reef with this one season.
+
+**What it did.** The tile went from +45 to **0**. The close-up shows 26, 38, 38 and 51, and says "If their effects just added up, both would give about 51. That makes their bonus 0." So the real pair looks like two treatments that help alone. The brightest tile is Shade + Plankton, at +18. A student who has every verdict right is shown evidence against the game's main discovery.
+
+- The tiles are the same before a pair is named. So a student who names "the clear ones first", as the caption says to, is shown Shade + Plankton as the leading pair.
+- More seasons don't cure it. After Overlapping's second plan the tile is still 0, beside "Snails + Minerals +22" and "It fits. What's left over looks like natural variation." After its third, it's +8 beside +20. Reef 57 has 0 beside +24 after two.
+- It isn't rare. A separate model, which gives the page's figures for the games above, ran about 980 scattered games of each length on 123 reefs. With the true theory subtracted, another tile beat the true pair's in 63% of games after one season, 24% after two and 6% after three. Taking off the effects that the panel lists would make those 31%, 7% and 1%.
+- teamwork.tests expects a mild case of it: +17 for a true 22, on a reef with no luck.
+
+### Bug 2: in high contrast, the wrong tanks are outlined
+
+**Input.** Turn on forced colors, as Windows' contrast themes do. This was seen with Chromium's emulation, in both light and dark. Fill with "One treatment at a time", and pick Shade.
+
+**The right answer.** A1 should be the tank that's outlined, as it is in ordinary colors, since it alone has Shade.
+
+**What it did.** The other eleven tanks are outlined, and A1 isn't. Once a season is run, the page says "Pick a treatment to outline its tanks", and no tank is outlined whichever is picked. Each tank's picture and small icons are still right.
+
+### For the owner to decide
+
+1. **Another lesson sits badly with the labs,** much as in the first review's bug. On reef 2718, run the plan above with Chill in just A3 A4 B2 C3 C4, and treat the reef. The ending says that Minerals and Chill "never shared a tank, so their teamwork couldn't show". Below, it says "A sound design, and bad luck", and 90 or more labs get each of the two right.
+2. **A move in another tab takes away Undo.** Fill a plan, choose "Empty every tank" by mistake, and give a verdict in a second tab. Undo is then disabled in the first, so the plan can't be got back. README.md doesn't say so.
+3. **Large text on a phone hides the notebook's figures.** At 390 wide, with the browser's text at 24 pixels, "One by one" prints each difference on top of its treatment's name.
+4. **"Does nothing" isn't taken as a verdict by the notebook's advice.** If it's the only kind that has been given, the panel still says "Give a verdict, and watch the dots."
+
+### What was tried
+
+All of it was on the built page, in Chromium, and all but the above held.
+
+- Whether the notebook's advice leads to the truth. The first review checked only its arithmetic.
+- The downloaded CSV of a three-season game, sorting the logbook by color, leftover, tank and treatments, arranging the tanks by color, and a dot's tip.
+- Shortcuts on first load, in the Fill menu, after the focused button has gone, and with a capital S or a Russian layout. Also 130 scatters and then as many undos, and arrow keys on a verdict.
+- A tab that was frozen while another ran a season and began the next plan.
+- Leaving and reopening the ending 30 times in quick succession, and a worker whose file is missing or comes back as HTML. The labs were the same each time.
+- Printing each screen, forced colors, large text, a tablet, and a phone on its side.
+
 ## 2027-01-09, of commit 90d52fd
 
 One bug was found, in the ending's words. No result, figure or warning was wrong by the rules.
