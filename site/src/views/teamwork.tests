@@ -1,8 +1,8 @@
 import random
-import test_tabs { css }
+import test_tabs { BrowserTab, css }
 import ../player { name_all, open_game, open_notebook, style_number }
 import ../rules/examples { calm_world, game_of, plan_of }
-import ../rules/plan { scattered }
+import ../rules/plan { overlapping, scattered }
 import ../rules/world { World }
 
 with test_tabs
@@ -71,4 +71,47 @@ test "the pair with the largest bonus is shown first, even if another is less th
   tab.click("In pairs")
   expect tab.texts(css(".tile")).filter_map(bonus => bonus.to_int()).max() == 18
   expect tab.texts(css(".tile[aria-pressed=true]")) == ["+18"]
+}
+
+// Opens reef 74 after Overlapping's first plans, with the true helpers, harmer and shelf named.
+fn open_reef_74(seasons: Int) -> BrowserTab {
+  tab = open_game(game_of(World(74), List.filled_by(seasons, season => overlapping(season))))
+  tab.click("Notebook")
+  for helper in ["Current", "Chill"] { tab.type("Verdict on {helper}", "Helps alone") }
+  tab.type("Verdict on Plankton", "Harms")
+  tab.type("Sunny shelf", "Bottom shelf")
+  tab
+}
+
+test "with every verdict right, the pair's subtracted tile has its bonus, named or not" {
+  tab = open_reef_74(1)
+  for partner in ["Snails", "Minerals"] { tab.type("Verdict on {partner}", "Needs a partner") }
+  for inert in ["Shade", "Moonlight"] { tab.type("Verdict on {inert}", "Does nothing") }
+  tab.click("In pairs")
+  expect tab.is_visible("Snails + Minerals: +45")
+
+  tab.click("Subtract my theory")
+  expect tab.is_visible("Snails + Minerals: +25")
+  expect tab.has_text(css(".closeup .hint"), "That makes their bonus +25.")
+  expect tab.is_visible("Shade + Plankton: +27") and tab.is_visible("Shade + Chill: +17")
+  expect tab.texts("Plankton + Chill: can't tell") == ["?"]
+  expect tab.texts(css(".estimates li"))
+    == ["Current +13", "Plankton −11", "Chill +7", "Snails + Minerals +25", "Bottom shelf +10"]
+
+  named = tab.texts(css(".tile"))
+  tab.click("One by one")
+  for partner in ["Snails", "Minerals"] { tab.type("Verdict on {partner}", "Not sure") }
+  tab.click("In pairs")
+  expect named.size == 21 and tab.texts(css(".tile")) == named
+}
+
+test "subtracting the clear effects puts the true pair in the lead" {
+  tab = open_reef_74(2)
+  tab.click("In pairs")
+  tab.click("Subtract my theory")
+  expect tab.is_visible("Snails + Minerals: +22") and tab.is_visible("Current + Moonlight: +7")
+  expect tab.texts(css(".closeup h3")) == ["Snails + Minerals"]
+
+  bonuses = tab.texts(css(".tile")).filter_map(text => text.replace("−", "-").to_int()).sorted()
+  expect bonuses.size == 21 and bonuses[19..] == [7, 22]
 }
