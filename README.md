@@ -53,6 +53,12 @@ Where the brief is silent, these were chosen:
 - With the theory subtracted, the logbook has each result's leftover too. The CSV has only the results.
 - A season with no tank treated has a heading of its own. That goes by the plan alone, so it gives no answer away.
 
+### Subtracting a theory from the pairs
+
+- For each tile, the named helpers, harmers and shelf are sized as the panel sizes them, but together with that tile's own pair. All but that pair are then taken off the colors. Which pair the player has named makes no difference.
+- If the pair's size can't be told from theirs, its tile and the close-up's four averages are "?", and the close-up says why. Named effects that can't be told from each other still come off, together.
+- If there were no luck and the player's other verdicts were true, the true pair's tile would show just its true bonus, or "?" where that can't be told. With few results, a false pair can still lead.
+
 ### Answered warnings
 
 - The planner leaves out a warning that any one earlier season of this game has answered, and Run neither counts it nor asks about it. The others keep their words and their order.
@@ -137,6 +143,7 @@ These are in site/src/app.stet, and cover any control that's added later too. Th
 - That New reef starts a game only when its form is sent, and that no one key in a dialog that has just opened does what can't be undone.
 - That the keyboard reaches each control's tip, and that the tray doesn't hide the focus.
 - The notebook's averages and fits, a score short of full marks, and the lessons at the end.
+- The subtracted tiles. On generated games, all 21 are compared with a plain model, and with no luck the true pair's is compared with its true bonus. Some of reef 74's are read from the page and compared with the owner's.
 - The labs' figures. Those for reefs 6, 15, 54 and 2718 are read from the page and compared with the owner's. On generated games, the verdicts of a lab and of the player's own results are compared with a plain model.
 - The comparison by season, Overlapping's plans, and which answers the player is told that their results held.
 - That the page shows nothing of the labs before the reef is treated or after a new one starts, shows the same labs in two tabs, after a reload and for an earlier version's save, and leaves the save alone.

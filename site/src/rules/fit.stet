@@ -95,12 +95,27 @@ fn dot(a: [F64], b: [F64]) -> F64 {
   total
 }
 
-// The colors with every named cause but the pair evened out, for judging pairs by. Taking the pair
-// out too would erase the very bonus that speaks for it.
-pub fn evened_out(theory: Theory, trials: [Trial]) -> List<Reading> {
-  var unpaired = copy theory
-  for treatment in theory.named(:partner) { unpaired.name(treatment, none) }
-  average = F64(trials.sum(trial => trial.color)) / F64(trials.size)
-  fit(unpaired, trials).leftovers
-    .map(leftover => Reading { ..leftover, value: average + leftover.value })
+// The colors with the named helpers, harmers and shelf taken off, for judging one pair by. They're
+// sized together with that pair, or they would soak up its bonus. This is none if the pair's size
+// can't be told from theirs.
+pub fn evened_out(theory: Theory, trials: [Trial], pair: Pair) -> List<Reading>? {
+  others = without_repeats(causes_in(theory).filter(cause => cause is :factor(_)), trials)
+  causes = others + [Cause.pair(pair)]
+  var readings = evidence.colors(trials)
+  for cause in others {
+    size = try size_of(cause, causes, trials)
+    for at, acts in pattern(cause, trials) { readings[at].value -= size * acts }
+  }
+
+  readings
+}
+
+// Leaves out each cause that the earlier ones can imitate, so that their sizes take in its effect.
+fn without_repeats(causes: [Cause], trials: [Trial]) -> List<Cause> {
+  var kept = List<Cause>()
+  for cause in causes {
+    if size_of(cause, kept, trials) is not none { kept.push(cause) }
+  }
+
+  kept
 }

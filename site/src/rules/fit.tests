@@ -40,7 +40,7 @@ test "no named cause could explain any of the leftovers" (
 }
 
 fn subtracted_tile(theory: Theory, trials: [Trial], pair: Pair) -> F64? {
-  square(evened_out(theory, trials), pair).bonus()
+  square(try evened_out(theory, trials, pair), pair).bonus()
 }
 
 // One to three seasons. Patterns often coincide, so these have tangled causes as well as clear

@@ -1,7 +1,8 @@
 // The screen where the results of every season are pooled, and a theory is built on them.
 import widgets/tabs
 import ../rules/evidence { colors }
-import ../rules/fit { evened_out, fit }
+import ../rules/fit { fit }
+import ../rules/theory { Theory }
 import ../screens
 import ../session
 import ./logbook { DownloadButton, Logbook }
@@ -66,9 +67,8 @@ view Findings() {
       match @section {
         :singles => <Strips readings={@readings} axis={@axis}/>
         :pairs => <Teamwork
-          readings={
-            if @shows_leftovers { evened_out(session.theory, session.trials) } else { @readings }
-          }
+          trials={session.trials}
+          subtracted={if @shows_leftovers { session.theory } else { Theory {} }}
         />
         :logbook => <Logbook leftovers={@fitted.leftovers} shows_leftovers={@shows_leftovers}/>
       }
@@ -79,7 +79,7 @@ view Findings() {
 
 table caption(section: Section) -> Str {
   :singles => "Each dot is one tank in one season, and each bar is an average. The ± is two standard errors, so a difference that's smaller than its ± could easily be chance. Beware: each half of the pair can look like a helper here."
-  :pairs   => "Each tile shows how much more two treatments give together than their separate effects add up to. Other effects can fake a bonus, so name the clear ones first, and then subtract your theory. Here that leaves your pair in."
+  :pairs   => "Each tile shows how much more two treatments give together than their separate effects add up to. Other effects can fake a bonus, so name the clear ones first, and then subtract your theory. Here that leaves each tile's own pair in. With few results, a false pair can still lead."
   :logbook => "Press a heading to sort by it. What do the most colorful tanks have in common?"
 }
 

@@ -1,7 +1,10 @@
 // Looks for the two treatments that only work together.
 import ../art/coral { Coral }
-import ../rules/evidence { Reading, Square, mean, square }
+import ../rules/evidence { Reading, Square, colors, mean, square }
+import ../rules/fit { evened_out }
+import ../rules/game { Trial }
 import ../rules/lab { Pair, Treatment, pairs }
+import ../rules/theory { Theory }
 import ../session
 import ./marks { Mark }
 import ./wording { signed, whole }
@@ -9,10 +12,28 @@ import ./wording { signed, whole }
 // A bonus of this size gets the brightest tile.
 const full_bonus = 26.0
 
-pub view Teamwork(readings: List<Reading>) {
+// A pair is tangled if its size can't be told from the effects that are to be subtracted. Its
+// square then says only how many tanks there are of each kind.
+data Finding { key pair: Pair, square: Square, is_tangled: Bool }
+
+fn finding_for(pair: Pair, trials: [Trial], subtracted: Theory) -> Finding {
+  match evened_out(subtracted, trials, pair) {
+    some(readings) => Finding { pair, square: square(readings, pair), is_tangled: false }
+    none => Finding { pair, square: square(colors(trials), pair), is_tangled: true }
+  }
+}
+
+fn Finding.bonus(self) -> F64? {
+  if @is_tangled { none } else { @square.bonus() }
+}
+
+fn Finding.is_tested(self) -> Bool { @square.bonus() is not none }
+
+pub view Teamwork(trials: List<Trial>, subtracted: Theory) {
   var picked: Pair? = none
 
-  live leader = pairs.max_by(pair => rank(square(readings, pair))) else pairs[0]
+  live findings = pairs.map(pair => finding_for(pair, trials, subtracted))
+  live leader = @findings.max_by(finding => rank(finding))?.pair else pairs[0]
   live shown = @picked else session.theory.pair() else @leader
 
   <div class="teamwork">
@@ -22,23 +43,23 @@ pub view Teamwork(readings: List<Reading>) {
           <Mark treatment={treatment}/><small>{treatment.label}</small>
         </span>
       }
-      for pair in pairs key pair {
+      for finding in @findings {
         <Tile
-          pair={pair}
-          bonus={square(readings, pair).bonus()}
-          aria-pressed={pair == @shown}
-          on.click={@picked = pair}
+          finding={finding}
+          aria-pressed={finding.pair == @shown}
+          on.click={@picked = finding.pair}
         />
       }
     </div>
-    <Closeup pair={@shown} square={square(readings, @shown)}/>
+    <Closeup finding={finding_for(@shown, trials, subtracted)}/>
   </div>
 }
 
-fn rank(square: Square) -> u64 { square.bonus()?.ordered_bits() else 0 }
+fn rank(finding: Finding) -> u64 { finding.bonus()?.ordered_bits() else 0 }
 
-view Tile(pair: Pair, bonus: F64?, ...button) {
-  live text = bonus.map(signed) else "?"
+view Tile(finding: Finding, ...button) {
+  (pair, bonus) = (finding.pair, finding.bonus())
+  why_none = if finding.is_tested() { "can't tell" } else { "untested" }
 
   <button
     class="plain tile"
@@ -46,23 +67,25 @@ view Tile(pair: Pair, bonus: F64?, ...button) {
     style.--row={Int(pair.second) + 1}
     style.--column={Int(pair.first) + 1}
     style.--heat={((bonus else 0.0) / full_bonus).clamp(0.0, 1.0)}
-    aria-label="{pair.label()}: {if bonus is none { "untested" } else { @text }}"
+    aria-label="{pair.label()}: {bonus.map(signed) else why_none}"
     ...
   >
-    {@text}
+    {bonus.map(signed) else "?"}
   </button>
 }
 
-view Closeup(pair: Pair, square: Square) {
+view Closeup(finding: Finding) {
+  (pair, square, is_tangled) = (finding.pair, finding.square, finding.is_tangled)
+
   <div class="closeup">
     <h3>{pair.label()}</h3>
     <div class="corners">
-      <Corner label="Neither" readings={square.neither}/>
-      <Corner label="{pair.first.label} only" readings={square.first}/>
-      <Corner label="{pair.second.label} only" readings={square.second}/>
-      <Corner label="Both" readings={square.both}/>
+      <Corner label="Neither" readings={square.neither} is_tangled={is_tangled}/>
+      <Corner label="{pair.first.label} only" readings={square.first} is_tangled={is_tangled}/>
+      <Corner label="{pair.second.label} only" readings={square.second} is_tangled={is_tangled}/>
+      <Corner label="Both" readings={square.both} is_tangled={is_tangled}/>
     </div>
-    <p class="hint">{explain(square)}</p>
+    <p class="hint">{explain(finding)}</p>
     <button
       disabled={session.is_over or session.theory.pair() == pair}
       on.click={session.name_pair(pair)}
@@ -72,8 +95,8 @@ view Closeup(pair: Pair, square: Square) {
   </div>
 }
 
-view Corner(label: Str, readings: List<Reading>) {
-  live average = mean(readings)
+view Corner(label: Str, readings: List<Reading>, is_tangled: Bool) {
+  live average = if is_tangled { none } else { mean(readings) }
 
   <div class="corner" class.untested={@average is none}>
     <small>{label}</small>
@@ -85,10 +108,16 @@ view Corner(label: Str, readings: List<Reading>) {
   </div>
 }
 
-fn explain(square: Square) -> Text {
-  if square.expected() is some(expected) and square.bonus() is some(bonus) {
+fn explain(finding: Finding) -> Text {
+  tangled = "So far, this pair's bonus can't be told apart from the effects that you've named. Those could explain the same tanks."
+  untested = "To test a pair, you need at least one tank of each of these four kinds."
+  if finding.is_tangled {
+    return if finding.is_tested() { tangled } else { "{tangled} {untested}" }
+  }
+
+  if finding.square.expected() is some(expected) and finding.bonus() is some(bonus) {
     "If their effects just added up, both would give about {whole(expected)}. That makes their bonus {signed(bonus)}."
   } else {
-    "To test a pair, you need at least one tank of each of these four kinds."
+    untested
   }
 }

@@ -50,10 +50,52 @@ test "subtracting the theory evens out Current, and leaves the named pair's bonu
   // Current's 16 is shared among three tanks at each end, which adds 32/3 to the true 22.
   expect tab.is_visible("Shade + Snails: +33")
 
-  // With the pair left out, the fit gives Current 16 + 22/3, and two thirds of that come off.
   tab.click("Subtract my theory")
   expect tab.texts(css(".closeup h3")) == ["Shade + Snails"]
-  expect tab.is_visible("Shade + Snails: +17")
+  expect tab.is_visible("Shade + Snails: +22")
+  expect tab.texts(css(".corner b")) == ["25", "25", "25", "47"]
+  expect tab.texts(css(".closeup .hint"))
+    == ["If their effects just added up, both would give about 25. That makes their bonus +22."]
+  expect tab.has_text(
+    css(".notebook section > .hint"),
+    "With few results, a false pair can still lead.",
+  )
+}
+
+const tangled_words = "So far, this pair's bonus can't be told apart from the effects that you've named. Those could explain the same tanks."
+
+test "a pair that a named effect could stand in for has no figures, and the close-up says why" {
+  // Current is in just the tanks that have both of the pair.
+  tab = open_game(game_of(calm_world(), [
+    plan_of(["xx.. xx.. xx..", "x... x... x...", "x.x. x.x. x.x."]),
+  ]))
+  tab.click("Notebook")
+  name_all(tab)
+  tab.click("In pairs")
+  expect tab.is_visible("Shade + Snails: +38")
+
+  tab.click("Subtract my theory")
+  expect tab.texts("Shade + Snails: can't tell") == ["?"]
+  expect tab.texts(css(".corner b")) == ["?", "?", "?", "?"]
+  expect tab.texts(css(".corner small:last-child")) == List.filled(4, "3 tanks")
+  expect tab.texts(css(".closeup .hint")) == [tangled_words]
+
+  // Current was never without Shade, and Plankton is in no tank.
+  tab.click("Shade + Current: untested")
+  expect tab.has_text(css(".closeup .hint"), "{tangled_words} To test a pair, you need")
+  tab.click("Shade + Plankton: untested")
+  expect tab.texts(css(".closeup .hint"))
+    == ["To test a pair, you need at least one tank of each of these four kinds."]
+}
+
+test "effects that can't be told from each other still come off, and leave the pair's bonus" {
+  // Current fills the sunny shelf.
+  tab = open_notebook()
+  name_all(tab)
+  tab.click("In pairs")
+  tab.click("Subtract my theory")
+  expect tab.is_visible("Shade + Snails: +22")
+  expect tab.texts(css(".corner b")) == ["25", "25", "25", "47"]
 }
 
 test "a tile lies under one treatment and beside the other, and corals match their averages" {
