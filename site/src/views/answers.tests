@@ -1,10 +1,10 @@
 import test_tabs { BrowserTab, css }
 import ../player {
-  fill, name_all, open_calm_reef, open_game, open_notebook, treat_reef, wait_for_labs,
+  fill, name_all, open_calm_reef, open_ending, open_game, open_notebook, treat_reef, wait_for_labs,
 }
 import ../rules/examples { balanced_rows, calm_world, game_of, plan_of }
-import ../rules/lab { Pair }
-import ../rules/plan { Plan, one_at_a_time }
+import ../rules/lab { Pair, tank_label }
+import ../rules/plan { Plan, one_at_a_time, overlapping }
 
 with test_tabs
 
@@ -94,6 +94,51 @@ test "an evenly spread design is praised" {
     "Shade and Snails shared 6 tanks and were tried apart too, so their teamwork could show.",
     "You spread the treatments well enough that the sunny shelf hardly favored any.",
   ]
+}
+
+const about_the_labs = "The labs below can sometimes get around that, because they know how many treatments have each role and how large the effects usually are. Real researchers rarely do."
+
+fn moved(take plan: Plan, treatment: Treatment, tanks: Str) -> Plan {
+  for tank in 0..12 {
+    plan.mixes[tank].set(treatment, tanks.contains(tank_label(tank)))
+  }
+
+  plan
+}
+
+test "the ending says how the labs can find what comparing tanks couldn't" {
+  plan =
+    moved(moved(one_at_a_time(), :moonlight, "A1 A2 B1 B2 C1 C2"), :snails, "A3 A4 B3 B4 C3 C4")
+  tab = open_ending(2718, [plan])
+  expect tab.texts(css(".lessons li"))[..2] == [
+    "Minerals and Chill never shared a tank, so no tank showed their teamwork. Overlapping treatments lets one season try all 21 pairs.",
+    "Snails and Moonlight changed in step in every season, so comparing tanks with and without them couldn't tell them apart.",
+  ]
+  expect tab.texts(css(".lessons + p")) == [about_the_labs]
+  expect tab.has_text(
+    css(".overlooked"),
+    "held the answers for Snails, Plankton, Moonlight and the sunny shelf",
+  )
+  verdicts = tab.texts(css(".by-verdict tr"))
+  expect verdicts[3].starts_with("Snails 98 ") and verdicts[7] == "Moonlight 100 0 0"
+}
+
+test "a sound design whose pair never met is told how the labs found it" {
+  tab = open_ending(2718, [moved(overlapping(0), :chill, "A3 A4 B2 C3 C4")])
+  expect tab.has_text(
+    css(".lessons"),
+    "Minerals and Chill never shared a tank, so no tank showed their teamwork.",
+  )
+  expect tab.texts(css(".lessons + p")) == [about_the_labs]
+  expect tab.texts(css(".labs h2")) == ["A sound design, and bad luck"]
+  expect tab.has_text(css(".labs hgroup"), "and 86 solved it")
+}
+
+test "with neither of those lessons, nothing is said of getting around them" {
+  screen = open_ending(2718, [overlapping(0)]).screen()
+  for words in ["never shared a tank", "changed in step", about_the_labs] {
+    expect not screen.contains(words)
+  }
 }
 
 // Two reefs that differ in every answer, but whose luck gives them the same results for this plan.
