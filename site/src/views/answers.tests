@@ -1,8 +1,9 @@
+import random
 import test_tabs { BrowserTab, css }
 import ../player {
   fill, name_all, open_calm_reef, open_ending, open_game, open_notebook, treat_reef, wait_for_labs,
 }
-import ../rules/examples { balanced_rows, calm_world, game_of, plan_of }
+import ../rules/examples { Pattern, balanced_rows, calm_world, finished_game, game_of, plan_of }
 import ../rules/lab { Pair, tank_label }
 import ../rules/plan { Plan, one_at_a_time, overlapping }
 
@@ -139,6 +140,45 @@ test "with neither of those lessons, nothing is said of getting around them" {
   for words in ["never shared a tank", "changed in step", about_the_labs] {
     expect not screen.contains(words)
   }
+}
+
+// The labs know more than a comparison of tanks does, so they may find what these designs hide.
+test "just when the pair never met or two things changed in step, the ending explains the labs once" {
+  set_time_limit(120s)
+  (does_pair_meet, is_in_step) = (each(true, false), each(true, false))
+  var rng = random.new(each(0..4))
+  world = World(rng.between(1, 9999))
+  seasons = rng.between(1, 3)
+
+  // Plans are drawn until they're of this kind, which is judged from their rows as text.
+  var plans = List<Plan>()
+  loop {
+    drawn = List.filled_by(seasons, _ => {
+      List.filled_by(7, _ => Pattern.all[rng.below(Pattern.all.size)])
+    })
+
+    rows = List.filled_by(10, at => {
+      drawn.map(season => (season + [Pattern.top, :middle, :bottom])[at].row).join(" ")
+    })
+
+    (first, second) = (rows[Int(world.pair.first)], rows[Int(world.pair.second)])
+    meets = any at in 0..first.size { first[at] == 'x' and second[at] == 'x' }
+    follows = rows[..7].any(row => {
+      reversed = row.replace("x", "o").replace(".", "x").replace("o", ".")
+      row.has('x') and row.has('.') and rows.count(other => other == row or other == reversed) > 1
+    })
+
+    plans = drawn.map(season => plan_of(season.map(pattern => pattern.row)))
+    if meets == does_pair_meet and follows == is_in_step { break }
+  }
+
+  tab = open_game(finished_game(world, plans))
+  tab.click("Reef")
+  lessons = tab.texts(css(".lessons"))[0]
+  expect lessons.contains("so no tank showed their teamwork.") == not does_pair_meet
+  expect lessons.contains("comparing tanks with and without them couldn't tell") == is_in_step
+  expect tab.texts(css(".answers > p"))
+    == if is_in_step or not does_pair_meet { [about_the_labs] } else { [] }
 }
 
 // Two reefs that differ in every answer, but whose luck gives them the same results for this plan.
