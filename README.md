@@ -71,6 +71,7 @@ Where the brief is silent, these were chosen:
 
 - Lab N, from 1 to 100, runs the player's seasons with this reef's effects and sunny shelf, and reef N's luck. A plan that wasn't run doesn't count. A lab's colors are never shown.
 - A lab tries all 1,890 theories that have the promised number of each role and one sunny shelf. A theory predicts 25, +13 for each helper, −12 for the harmer, +22 for both partners together and +10 on its sunny shelf. The lab keeps every theory that has the smallest sum of squared misses.
+- A lab knows the number of each role and the usual sizes, so it can sometimes find a pair that never shared a tank, or tell apart two things that changed in step. Just when the ending has either of those lessons, it says so, once, after the lessons.
 - A verdict is open if those theories disagree on it, and otherwise right or wrong. A lab is *misled* if any verdict is wrong, else *unsure* if any is open, and else it has *solved* the reef.
 - A design is sound if at least 80 labs solve the reef, and otherwise shaky. The player's own results are read as a lab's are. They were bad luck if a sound design's don't solve it, and good luck if a shaky one's do.
 - After each season that was run, the player's design is compared with "One treatment at a time" and with "Overlapping". All three of Overlapping's plans can be seen, however many seasons were run.

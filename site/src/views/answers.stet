@@ -11,6 +11,8 @@ import ./marks { Mark }
 import ./wording { factor_name, join_with_and, signed, whole }
 
 pub view Answers(world: World, game: Game, theory: Theory, children: view()) {
+  live learned = lessons(world, game)
+
   <section class="panel answers">
     <header>
       <h2>"You got {right_verdicts(world, theory)} of {verdict_count} verdicts right"</h2>
@@ -40,7 +42,7 @@ pub view Answers(world: World, game: Game, theory: Theory, children: view()) {
     </ul>
     <h3>"What your design did"</h3>
     <ul class="lessons">
-      for at, lesson in lessons(world, game) key at {
+      for at, lesson in @learned key at {
         is_praise = lesson is :pair_tested(_) | :sun_balanced
         <li class.right={is_praise}>
           <Icon name={if is_praise { icons.circle_check } else { icons.lightbulb }}/>
@@ -48,6 +50,11 @@ pub view Answers(world: World, game: Game, theory: Theory, children: view()) {
         </li>
       }
     </ul>
+    if @learned.any(lesson => lesson is :pair_never_met | :tangled(_)) {
+      <p class="hint">
+        "The labs below can sometimes get around that, because they know how many treatments have each role and how large the effects usually are. Real researchers rarely do."
+      </p>
+    }
   </section>
 }
 
@@ -72,7 +79,7 @@ fn explain(lesson: Lesson, world: World) -> Text {
   pair = "{world.pair.first.label} and {world.pair.second.label}"
   match lesson {
     :pair_never_met => {
-      "{pair} never shared a tank, so their teamwork couldn't show. Overlapping treatments lets one season try all 21 pairs."
+      "{pair} never shared a tank, so no tank showed their teamwork. Overlapping treatments lets one season try all 21 pairs."
     }
     :pair_incomplete => {
       "{pair} did share a tank. To test them as a pair, you also needed each without the other, and a tank with neither."
@@ -84,7 +91,7 @@ fn explain(lesson: Lesson, world: World) -> Text {
       "You never compared tanks with and without {join_with_and(treatments.map(each => each.label))}."
     }
     :tangled(group) => {
-      "{join_with_and(group.map(factor_name))} changed in step in every season, so no result could tell them apart."
+      "{join_with_and(group.map(factor_name))} changed in step in every season, so comparing tanks with and without them couldn't tell them apart."
     }
     :flattered(treatment, points) => {
       direction = if points > 0.0 { "better" } else { "worse" }

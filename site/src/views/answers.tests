@@ -30,7 +30,7 @@ test "the answers give each true effect, and mark the player's verdicts" {
   expect tab.texts(css(".lessons li")) == [
     "Shade and Snails shared 1 tank and were tried apart too, so their teamwork could show.",
     "You never compared tanks with and without Minerals and Moonlight.",
-    "Current and the middle shelf changed in step in every season, so no result could tell them apart.",
+    "Current and the middle shelf changed in step in every season, so comparing tanks with and without them couldn't tell them apart.",
     "The sunny shelf made Current look 10 points better than it is. Spreading a treatment evenly over the shelves cancels that out.",
   ]
 }
