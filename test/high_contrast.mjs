@@ -54,20 +54,52 @@ function faintText(selector) {
   return faint;
 }
 
+const names = ["Shade", "Current", "Snails", "Plankton", "Minerals", "Chill", "Moonlight"];
+
+// Just the picked one stands out in each row or grid of choices, and all of their text is readable.
+async function checkChoices(tab, where) {
+  await photograph(tab);
+  const groups = await tab.run(() => {
+    const choices = [...document.querySelectorAll("button:enabled:is([aria-pressed], [aria-selected]):not(.tank *)")];
+    const byGroup = Map.groupBy(choices, choice => choice.closest("[role=grid]") ?? choice.parentElement);
+    return [...byGroup].map(([parent, members], at) => {
+      for (const member of members) member.dataset.group = at;
+      const picked = [...members.keys()].filter(place => (members[place].ariaPressed ?? members[place].ariaSelected) === "true");
+      return { name: parent.ariaLabel ?? parent.className, selector: `[data-group="${at}"]:enabled`, size: members.length, picked };
+    });
+  });
+
+  for (const { name, selector, size, picked } of groups) {
+    if (size > 1) expect(`${where}, ${name}: standing out`, await tab.run(standingOut, selector, 0), picked);
+    expect(`${where}, ${name}: faint text`, await tab.run(faintText, selector), []);
+  }
+}
+
 await withTab(async tab => {
+  await tab.resize(1280, 2400);
   for (const theme of ["light", "dark"]) {
     await tab.setMedia({ "forced-colors": "active", "prefers-color-scheme": theme });
     await tab.startReef(74);
     await tab.press("Fill", "One treatment at a time");
+
+    // Each treatment has the tank at its own place, and Moonlight has the last one too.
+    await tab.press("Moonlight", "Tank C4");
     for (const stage of ["planner", "results"]) {
       if (stage === "results") await tab.press("Run season 1");
-      for (const [tank, name] of ["Shade", "Current"].entries()) {
+      for (const [tank, name] of names.entries()) {
         const where = `${theme}, ${stage}, ${name}`;
         await tab.press(name);
-        await photograph(tab);
-        expect(`${where}: outlined tanks`, await tab.run(standingOut, ".tank", 3), [tank]);
-        expect(`${where}: faint text`, await tab.run(faintText, ".tray"), []);
+        await checkChoices(tab, where);
+        expect(`${where}: outlined tanks`, await tab.run(standingOut, ".tank", 3), name === "Moonlight" ? [tank, 11] : [tank]);
       }
     }
+
+    await tab.press("Plan season 2", "Fill", "Reverse last season", "Run season 2", "Notebook", "In pairs");
+    await checkChoices(tab, `${theme}, a tested pair`);
+    await tab.startReef(2718);
+    await tab.press("Fill", "One treatment at a time", "Run season 1", "Notebook", "In pairs", "Snails + Chill: untested");
+    await checkChoices(tab, `${theme}, an untested pair`);
+    await tab.press("Reef", "Treat the reef", "Yes, treat it", "Lab 2: misled");
+    await checkChoices(tab, `${theme}, the labs`);
   }
 });
