@@ -51,6 +51,7 @@ Where the brief is silent, these were chosen:
 - The reef can be treated after any season. That ends the game.
 - All of a browser's tabs play one game. If one tab changes anything while a second is asking to run a season or treat the reef, a yes there does nothing, and says so.
 - With the theory subtracted, the logbook has each result's leftover too. The CSV has only the results.
+- With forced colors, as in a high contrast theme, just the picked treatment's tanks are outlined. The picked treatment, pair and lab are filled with the system's highlight.
 - A season with no tank treated has a heading of its own. That goes by the plan alone, so it gives no answer away.
 
 ### Subtracting a theory from the pairs

@@ -103,6 +103,19 @@ body {
   .cards { grid-template-columns: repeat(2, minmax(0, 1fr)) }
 }
 
+/* Forced colors drop shadows and tints, so whatever is picked is filled with the system's own color.
+   A tank's button lies over its picture, so rack.css outlines the tank instead. */
+@media (forced-colors: active) {
+  .plain:is([aria-pressed="true"], [aria-selected="true"]):not(.tank *) {
+    forced-color-adjust: none;
+    border-color: Highlight !important;
+    background: Highlight !important;
+
+    &, * { box-shadow: none !important; color: HighlightText !important }
+    * { background: none !important }
+  }
+}
+
 @media (prefers-reduced-motion: reduce) {
   *, ::before, ::after { animation: none !important; transition: none !important }
 }

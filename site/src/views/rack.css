@@ -17,6 +17,12 @@
 .rack .tank.holds { box-shadow: 0 0 0 2px var(--tint) }
 .tank button { position: absolute; inset: 0; width: 100%; background: none; outline-offset: -3px }
 
+/* Forced colors drop shadows, and would give a border to each button that isn't pressed. */
+@media (forced-colors: active) {
+  .tank.holds { outline: 3px solid Highlight }
+  .tank button { border: 0 }
+}
+
 /* The color comes back slowly, and one tank after another. */
 .grown .tank { --bloom-time: 1.6s; --bloom-delay: calc(var(--turn) * 70ms) }
 
