@@ -243,6 +243,30 @@ test "opposites that no season has separated are still warned of" {
   expect_warnings(tab, 1, [warning])
 }
 
+test "no tank and every tank are exact opposites, if no season has separated the two" {
+  (shade, chill) = each(("xx.. xx.. xx..", "..xx ..xx ..xx"), (".... .x", ".... .x"))
+  (now_shade, now_chill) = each(("", every_tank), (every_tank, ""))
+  tab = open_planned_after([singly_but([(:shade, shade), (:chill, chill)])], singly_but([
+    (:shade, now_shade),
+    (:chill, now_chill),
+  ]))
+
+  warning = "Shade and Chill are exact opposites."
+  expect notes(tab) == ["{warning} If one helps, it will look as if the other harms."]
+  expect_warnings(tab, 1, [warning])
+}
+
+test "no tank and every tank aren't called opposites in season 1, or once they've been separated" {
+  plan = singly_but([(:shade, ""), (:chill, every_tank)])
+  tab = open_planned_after([singly_but([])], plan)
+  expect notes(tab) == [answered_note]
+  expect_warnings(tab, 1, [])
+  expect_warnings(open_planned_after([], plan), 0, [
+    "Shade isn't in any tank.",
+    "Chill is in every tank.",
+  ])
+}
+
 test "a season with a treatment in every tank doesn't answer one with it in none" {
   tab = open_planned_after([singly_but([(:snails, every_tank)])], singly_but([(:snails, "")]))
   expect_warnings(tab, 1, ["Snails isn't in any tank."])
