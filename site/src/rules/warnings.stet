@@ -189,7 +189,7 @@ pub proof fn untried_is_warned_of(plan: Plan, earlier: [Plan], treatment: Treatm
   prove is_covered(plan, treatment, warnings(plan))
 }
 
-// Nor while a treatment that this season compares is tangled with something in every season.
+// Nor while no season, counting this one, separates a treatment from another, or from a shelf.
 pub proof fn tangled_is_warned_of(
   plan: Plan,
   earlier: [Plan],
@@ -198,7 +198,7 @@ pub proof fn tangled_is_warned_of(
 ) {
   spec factor = Factor.treatment(treatment)
 
-  require other != factor and is_in_some_but_not_all(plan, treatment)
+  require other != factor
   require not separates(plan, factor, other)
   require every past in earlier { not separates(past, factor, other) }
 

@@ -112,12 +112,18 @@ fn model_headlines(patterns: [Pattern], earlier: [[Pattern; 7]]) -> List<Text> {
       if twins.size == 1 and not was_tried { others.push("{names[at]} isn't in any tank.") }
     } else if not row.has('.') {
       if twins.size == 1 and not was_tried { others.push("{names[at]} is in every tank.") }
-    } else {
-      for other in at + 1..10 {
-        were_apart = past.any(then => then[other] != then[at] and then[other] != reversed(then[at]))
-        if rows[other] == reversed(row) and not were_apart {
-          others.push("{names[at]} and {names[other]} are exact opposites.")
-        }
+    }
+
+    for other in at + 1..10 {
+      // No tank and every tank count only if each has a warning of its own, and it's answered.
+      do_count = (row.has('x') and row.has('.')) or [at, other].all(one => {
+        rows.count(twin => twin == rows[one]) == 1
+          and past.any(then => then[one].has('x') and then[one].has('.'))
+      })
+
+      were_apart = past.any(then => then[other] != then[at] and then[other] != reversed(then[at]))
+      if rows[other] == reversed(row) and do_count and not were_apart {
+        others.push("{names[at]} and {names[other]} are exact opposites.")
       }
     }
   }
@@ -146,6 +152,23 @@ test "the planner's list is just what a plain model says" (
   for earlier in histories {
     expect unanswered_warnings(plan, earlier.map(season => plan_from(season))).map(headline)
       == model_headlines(patterns, earlier)
+  }
+}
+
+// Plans that are drawn afresh seldom have two such treatments that are still tangled.
+test "the list is what the model says when one treatment is in no tank and another in all" (
+  patterns: [Pattern; 7],
+  first: [Pattern; 7],
+  absent: Treatment,
+  constant: Treatment,
+  history: (Pattern, Pattern),
+) {
+  var now = patterns, then = first
+  (now[Int(absent)], now[Int(constant)]) = (:nowhere, :everywhere)
+  for before in [history, (history.0, history.0), (:left, :right)] {
+    (then[Int(absent)], then[Int(constant)]) = before
+    expect unanswered_warnings(plan_from(now), [plan_from(then)]).map(headline)
+      == model_headlines(now, [then])
   }
 }
 
