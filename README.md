@@ -15,17 +15,12 @@ It's written in Stet, whose pages are experimental. It has been tried only in Ch
     stet prove
     stet release        # writes the site to site/dist
 
-## Questions for the owner
-
-**Should an earlier season answer a warning of identical assignments too?** The ticket on answered warnings can be read that way, for treatments that are "tangled" or "in no tank". But SPEC.md says that the planner warns *whenever* assignments are identical, and the ticket doesn't name that rule, so it's kept. A student who leaves out just Snails in season 2 isn't warned. One who leaves out Snails and Chill is still told that they have identical assignments, and Run asks. To change that, change the sentence in SPEC.md first.
-
-**Should a treatment in no tank and one in every tank count as exact opposites?** The planner has always warned of each alone, and each is now answered alone. So if Shade and Chill are exact opposites in season 1, and season 2 has Shade in no tank and Chill in all twelve, it gets the green note, though no season has separated them.
-
 ## The rules
 
 - Each tank gives exactly one result per season, and rearranging the display never rerolls it.
 - The planner warns whenever two treatments, or a treatment and a shelf, have identical assignments, whatever earlier seasons did.
 - A warning that no earlier season has answered is always shown, and its plan is run only after a yes.
+- There's no green note while two treatments, or a treatment and a shelf, have been separated by no season, counting the planned one.
 - The question before a run has just the warnings that the planner shows.
 - What counts as answered goes by the plans that were run, and never by results or verdicts, so it gives no answer away.
 - The true effects stay fixed throughout a game.
@@ -42,6 +37,7 @@ The owner has settled these:
 - The notebook's ± is two standard errors, and the notebook says so.
 - A save that can't be read gives way to a new game, and the page says so. The new game is kept from its first move, and until then the old text is left as it is.
 - At the ending, a verdict that was left open has a question mark, as a lab's open one does, and earns no point.
+- No earlier season answers a warning of identical assignments.
 - It's a known limit that if two tabs save within a few milliseconds, one move can be lost, even a season.
 
 Where the brief is silent, these were chosen:
@@ -65,6 +61,7 @@ Where the brief is silent, these were chosen:
 - The planner leaves out a warning that any one earlier season of this game has answered, and Run neither counts it nor asks about it. The others keep their words and their order.
 - A warning that a treatment is in no tank, or in every tank, is answered by a season that had it in some tanks but not all.
 - A warning of exact opposites is answered by a season that separated the two, which means that they were neither identical nor exact opposites in it. So a season that had just one of them in no tank can count.
+- When one treatment is in no tank and another is in every tank, and both of those warnings are answered, the two count as exact opposites. They get that warning, in its usual words and place, unless an earlier season separated them. A treatment that's named as identical to another has no such warning to be answered, so it isn't named again.
 - A warning of identical assignments is never left out, even for treatments that are in no tank or in every tank.
 - If there were warnings and none is left, the green note reads "No warnings. Earlier seasons answer what this one can't.", and Run starts the season at once.
 
@@ -99,9 +96,10 @@ A *move* is changing the plan, running a season, giving a verdict, loading or un
 
 - Two treatments, or a treatment and a shelf, are called identical just when they're in the same tanks, whatever earlier seasons did.
 - The planner also finds every treatment that's in no tank or in every tank, and every pair of exact opposites among the other treatments and the shelves. It raises no false alarm. A treatment that's in no tank or in every tank may be warned of only as identical to another.
-- Just the warnings that an earlier season has answered are left out, and the rest keep their order. Season 1 loses none.
+- Just the warnings that an earlier season has answered are left out, and the rest keep their order. Season 1 loses none and gains none.
+- The only warning that's added is of exact opposites, for a treatment in no tank and one in every tank. It's there just when both of their own warnings are answered, and no earlier season separated them. Its place in the list, and that it's there only once, are only tested.
 - There's always a warning if some treatment has never been in some tanks but not all, counting the planned season.
-- There's always a warning if no season, counting the planned one, separates a treatment from some other treatment or shelf. That holds only if the plan has that treatment in some tanks but not all. The owner's second question above is about the case that's left.
+- There's always a warning if no season, counting the planned one, separates a treatment from some other treatment or shelf.
 
 ### Colors and the score
 

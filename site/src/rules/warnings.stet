@@ -64,6 +64,7 @@ pub fn warnings(plan: Plan) -> List<Warning> {
   // The other warnings are never false alarms, and none of them is missing.
   claim every warning in result { is_true_of(plan, warning) }
   claim every treatment: Treatment { is_covered(plan, treatment, result) }
+  claim every warning in result { not is_all_against_none(plan, warning) }
 
   var found = List<Warning>()
   for done, factor in factors {
@@ -108,6 +109,7 @@ fn other_warnings(plan: Plan) -> List<Warning> {
   claim result.all(warning => warning is not :identical(_))
   claim every warning in result { is_true_of(plan, warning) }
   claim every treatment: Treatment { is_covered(plan, treatment, result) }
+  claim every warning in result { not is_all_against_none(plan, warning) }
 
   Treatment.all.flat_map(treatment => warnings_about(plan, treatment))
 }
@@ -116,6 +118,7 @@ fn warnings_about(plan: Plan, treatment: Treatment) -> List<Warning> {
   claim result.all(warning => warning is not :identical(_))
   claim every warning in result { is_true_of(plan, warning) }
   claim is_covered(plan, treatment, result)
+  claim every warning in result { not is_all_against_none(plan, warning) }
 
   factor = Factor.treatment(treatment)
   has_twin = twins_of(plan, factor).size > 1
@@ -144,12 +147,48 @@ spec fn answers(past: Plan, warning: Warning) -> Bool {
   }
 }
 
+// One of the two is in no tank and the other is in every tank. Both of those warnings are answered,
+// and yet no season has separated the two.
+spec fn is_still_opposite(plan: Plan, earlier: [Plan], warning: Warning) -> Bool {
+  :opposite(:treatment(a), :treatment(b)) = warning else return false
+  raised = warnings(plan)
+  are_warned_of = (raised.has(:unused(a)) and raised.has(:everywhere(b)))
+    or (raised.has(:everywhere(a)) and raised.has(:unused(b)))
+  Int(a) < Int(b)
+    and are_warned_of
+    and earlier.any(past => is_in_some_but_not_all(past, a))
+    and earlier.any(past => is_in_some_but_not_all(past, b))
+    and not earlier.any(past => separates(past, :treatment(a), :treatment(b)))
+}
+
+// Whether this calls a treatment that's in no tank, or in every tank, the opposite of something.
+spec fn is_all_against_none(plan: Plan, warning: Warning) -> Bool {
+  warning is :opposite(:treatment(first), _) and not is_in_some_but_not_all(plan, first)
+}
+
 // The warnings that the planner shows and Run asks about. `earlier` has the plans that have been
 // run. This is given no result or verdict, so it can't give an answer away.
 pub fn unanswered_warnings(plan: Plan, earlier: [Plan]) -> List<Warning> {
   // Just the answered warnings are left out, and the others keep their order.
-  claim result == warnings(plan).filter(warning => not earlier.any(past => answers(past, warning)))
+  claim result.filter(warning => not is_all_against_none(plan, warning))
+    == warnings(plan).filter(warning => not earlier.any(past => answers(past, warning)))
+  claim every warning in warnings(plan) {
+    earlier.any(past => answers(past, warning)) or result.has(warning)
+  }
+
   claim if earlier.is_empty() { result == warnings(plan) }
+
+  // All that's added is a warning of no tank against every tank, just when they're still opposite.
+  claim every warning in result {
+    not is_all_against_none(plan, warning) or is_still_opposite(plan, earlier, warning)
+  }
+
+  claim every a: Treatment {
+    every b: Treatment {
+      spec warning = Warning.opposite(:treatment(a), :treatment(b))
+      not is_still_opposite(plan, earlier, warning) or result.has(warning)
+    }
+  }
 
   // The brief's rule holds of what's shown, whatever the earlier seasons were.
   claim every a in factors {
@@ -160,7 +199,72 @@ pub fn unanswered_warnings(plan: Plan, earlier: [Plan]) -> List<Warning> {
     }
   }
 
-  warnings(plan).filter(warning => not is_answered(warning, earlier))
+  raised = warnings(plan)
+  var shown = List<Warning>()
+  for done, warning in raised {
+    invariant shown.filter(each => not is_all_against_none(plan, each))
+      == raised[..done].filter(each => not earlier.any(past => answers(past, each)))
+    invariant if earlier.is_empty() { shown == raised[..done] }
+    invariant every each in shown { raised.has(each) or is_still_opposite(plan, earlier, each) }
+    invariant every each in raised[..done] {
+      earlier.any(past => answers(past, each)) or shown.has(each)
+    }
+
+    invariant every a: Treatment {
+      every b: Treatment {
+        spec opposite = Warning.opposite(:treatment(a), :treatment(b))
+        spec is_done = raised[..done].has(:unused(a)) or raised[..done].has(:everywhere(a))
+        not (is_done and is_still_opposite(plan, earlier, opposite)) or shown.has(opposite)
+      }
+    }
+
+    if is_answered(warning, earlier) {
+      opposites = opposites_behind(warning, plan, earlier)
+      prove opposites.filter(each => not is_all_against_none(plan, each)).is_empty()
+      prove earlier.any(past => answers(past, warning))
+      shown.extend(opposites)
+    } else {
+      shown.push(warning)
+    }
+  }
+
+  prove every warning in shown { warning is not :identical(_) or raised.has(warning) }
+  prove every warning in raised { warning is not :identical(_) or shown.has(warning) }
+  shown
+}
+
+// No tank and every tank are exact opposites, and answering each alone doesn't separate them. Like
+// any opposites, they're named at the place of the earlier one, whose answered warning this is.
+fn opposites_behind(answered: Warning, plan: Plan, earlier: [Plan]) -> List<Warning> {
+  proved require warnings(plan).has(answered) and is_answered(answered, earlier)
+  claim every warning in result {
+    is_all_against_none(plan, warning) and is_still_opposite(plan, earlier, warning)
+  }
+
+  claim if answered is :unused(a) | :everywhere(a) {
+    every b: Treatment {
+      spec warning = Warning.opposite(:treatment(a), :treatment(b))
+      not is_still_opposite(plan, earlier, warning) or result.has(warning)
+    }
+  }
+
+  (:unused(first) | :everywhere(first)) = answered else return []
+  raised = warnings(plan)
+  prove not (raised.has(:unused(first)) and raised.has(:everywhere(first)))
+  seconds = Treatment.all.filter(second => {
+    converse: Warning = if answered is :unused(_) { :everywhere(second) } else { :unused(second) }
+    Int(first) < Int(second)
+      and raised.has(converse)
+      and is_answered(converse, earlier)
+      and not were_separated(earlier, :treatment(first), :treatment(second))
+  })
+
+  prove every b: Treatment {
+    not is_still_opposite(plan, earlier, :opposite(:treatment(first), :treatment(b)))
+      or seconds.has(b)
+  }
+
+  seconds.map(second => Warning.opposite(:treatment(first), :treatment(second)))
 }
 
 fn is_answered(warning: Warning, earlier: [Plan]) -> Bool {
@@ -177,6 +281,8 @@ fn is_answered(warning: Warning, earlier: [Plan]) -> Bool {
 }
 
 pub fn were_separated(plans: [Plan], a: Factor, b: Factor) -> Bool {
+  claim result == plans.any(plan => separates(plan, a, b))
+
   plans.any(plan => not are_identical(plan, a, b) and not are_opposite(plan, a, b))
 }
 
@@ -204,7 +310,20 @@ pub proof fn tangled_is_warned_of(
 
   claim not unanswered_warnings(plan, earlier).is_empty()
 
-  if not are_in_same_tanks(plan, factor, other) {
+  if not is_in_some_but_not_all(plan, treatment) {
+    prove is_covered(plan, treatment, warnings(plan))
+    if other is :treatment(second) {
+      prove is_covered(plan, second, warnings(plan))
+      prove not is_in_some_but_not_all(plan, second)
+      if unanswered_warnings(plan, earlier).is_empty() {
+        prove earlier.any(past => is_in_some_but_not_all(past, treatment))
+        prove earlier.any(past => is_in_some_but_not_all(past, second))
+        prove every past in earlier { not separates(past, other, factor) }
+        prove is_still_opposite(plan, earlier, :opposite(factor, other))
+          or is_still_opposite(plan, earlier, :opposite(other, factor))
+      }
+    }
+  } else if not are_in_same_tanks(plan, factor, other) {
     // Opposites are named once, in the order of the list of factors.
     if other is :treatment(first) and Int(first) < Int(treatment) {
       prove is_covered(plan, first, warnings(plan))

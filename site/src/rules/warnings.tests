@@ -67,9 +67,14 @@ test "identical assignments are warned of, even once an earlier season has separ
   expect unanswered_warnings(plan, [plan_with([])]) == warnings(plan)
 }
 
-// README.md asks the owner about this.
-test "no tank and every tank are each answered alone, even for two that were opposites before" {
+test "no tank and every tank are opposites once both are answered, until they're separated" {
   past = plan_with([(:shade, "xx.. xx.. xx.."), (:chill, "..xx ..xx ..xx")])
   plan = plan_with([(:shade, ""), (:chill, "xxxx xxxx xxxx")])
-  expect unanswered_warnings(plan, [past]) == []
+  expect unanswered_warnings(plan, [past]) == [:opposite(:treatment(:shade), :treatment(:chill))]
+  expect unanswered_warnings(plan, [past, plan_with([])]) == []
+
+  // Shade has a twin here, so it has no warning of its own to be answered.
+  twinned = plan_with([(:shade, ""), (:snails, ""), (:chill, "xxxx xxxx xxxx")])
+  expect unanswered_warnings(twinned, [past])
+    == [:identical([:treatment(:shade), :treatment(:snails)])]
 }
