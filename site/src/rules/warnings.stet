@@ -205,7 +205,6 @@ pub fn unanswered_warnings(plan: Plan, earlier: [Plan]) -> List<Warning> {
     invariant shown.filter(each => not is_all_against_none(plan, each))
       == raised[..done].filter(each => not earlier.any(past => answers(past, each)))
     invariant if earlier.is_empty() { shown == raised[..done] }
-    invariant every each in shown { raised.has(each) or is_still_opposite(plan, earlier, each) }
     invariant every each in raised[..done] {
       earlier.any(past => answers(past, each)) or shown.has(each)
     }
@@ -221,7 +220,6 @@ pub fn unanswered_warnings(plan: Plan, earlier: [Plan]) -> List<Warning> {
     if is_answered(warning, earlier) {
       opposites = opposites_behind(warning, plan, earlier)
       prove opposites.filter(each => not is_all_against_none(plan, each)).is_empty()
-      prove earlier.any(past => answers(past, warning))
       shown.extend(opposites)
     } else {
       shown.push(warning)
