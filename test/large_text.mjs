@@ -1,0 +1,57 @@
+#!/usr/bin/env node
+// "One by one" has to be readable on a small phone, and with large text.
+import { expect, withTab } from "./chromium.mjs";
+
+// Every way in which the words, icons, plots and pickers of "One by one" can't be read.
+function faults() {
+  const strips = document.querySelector(".strips");
+  const pieces = [...strips.querySelectorAll(".mark, select, .plot[role=img]")]
+    .map(element => ({ name: element.ariaLabel ?? "an icon", box: element.getBoundingClientRect() }));
+  const walker = document.createTreeWalker(strips, NodeFilter.SHOW_TEXT);
+  while (walker.nextNode()) {
+    const range = new Range();
+    range.selectNode(walker.currentNode);
+    const name = walker.currentNode.data.trim();
+    if (name) for (const box of range.getClientRects()) pieces.push({ name, box });
+  }
+
+  const found = [];
+  const { scrollWidth, clientWidth } = document.documentElement;
+  if (scrollWidth > clientWidth) found.push(`the page is ${scrollWidth} wide`);
+
+  const panel = strips.closest(".panel").getBoundingClientRect();
+  for (const [at, { name, box }] of pieces.entries()) {
+    if (box.left < panel.left || box.right > panel.right) found.push(`"${name}" sticks out`);
+    for (const other of pieces.slice(at + 1)) {
+      const across = Math.min(box.right, other.box.right) - Math.max(box.left, other.box.left);
+      const down = Math.min(box.bottom, other.box.bottom) - Math.max(box.top, other.box.top);
+      if (across > 0.5 && down > 0.5) found.push(`"${name}" overlaps "${other.name}"`);
+    }
+  }
+
+  // Left to itself, a picker is as wide as its longest verdict needs.
+  for (const picker of strips.querySelectorAll("select")) {
+    const given = picker.offsetWidth;
+    picker.style.width = "max-content";
+    picker.style.maxWidth = "none";
+    if (picker.offsetWidth > given) found.push(`"${picker.ariaLabel}" is cut off`);
+    picker.removeAttribute("style");
+  }
+
+  return found;
+}
+
+async function check(tab, what, width, text) {
+  await tab.send("Page.setFontSizes", { fontSizes: { standard: text } });
+  await tab.resize(width, 800);
+  expect("the text's size", await tab.run(() => getComputedStyle(document.documentElement).fontSize), `${text}px`);
+  expect(`${what}, ${width} wide, text at ${text}`, await tab.run(faults), []);
+}
+
+await withTab(async tab => {
+  await tab.startReef(2718);
+  await tab.press("Fill", "One treatment at a time", "Run season 1", "Notebook");
+  for (const [width, text] of [[320, 16], [320, 24], [390, 20], [390, 24]]) {
+    await check(tab, "one at a time", width, text);
+  }
+});
