@@ -19,6 +19,10 @@ function faults() {
   const { scrollWidth, clientWidth } = document.documentElement;
   if (scrollWidth > clientWidth) found.push(`the page is ${scrollWidth} wide`);
 
+  for (const list of document.querySelectorAll("[role=tablist]")) {
+    if (list.scrollWidth > list.clientWidth) found.push(`"${list.ariaLabel}" scrolls sideways`);
+  }
+
   const panel = strips.closest(".panel").getBoundingClientRect();
   for (const [at, { name, box }] of pieces.entries()) {
     if (box.left < panel.left || box.right > panel.right) found.push(`"${name}" sticks out`);
@@ -48,10 +52,34 @@ async function check(tab, what, width, text) {
   expect(`${what}, ${width} wide, text at ${text}`, await tab.run(faults), []);
 }
 
+// A layout is tightest where it begins, so this tries the width of every whole rem up to a tablet's,
+// and of the two wider layouts.
+async function checkEverySize(tab, what) {
+  const rems = [...Array(44).keys(), 66];
+  for (const text of [16, 20, 24]) {
+    for (const width of [320, ...rems.map(rem => rem * text).filter(each => each > 320)]) {
+      await check(tab, what, width, text);
+    }
+  }
+}
+
 await withTab(async tab => {
   await tab.startReef(2718);
   await tab.press("Fill", "One treatment at a time", "Run season 1", "Notebook");
   for (const [width, text] of [[320, 16], [320, 24], [390, 20], [390, 24]]) {
     await check(tab, "one at a time", width, text);
   }
+
+  await checkEverySize(tab, "one at a time");
+
+  // This has the longest words, and then an axis with negative numbers. Moonlight is in every
+  // tank, Chill is in none, and Plankton fills the top shelf.
+  await tab.startReef(74);
+  await tab.press("Fill", "One treatment at a time", "Chill", "Tank B2", "Plankton", "Tank A1", "Tank A2", "Tank A3");
+  const others = "A1 A2 A3 A4 B1 B2 B4 C1 C2 C3 C4".split(" ");
+  await tab.press("Moonlight", ...others.map(tank => `Tank ${tank}`), "Run season 1", "Run it anyway", "Notebook");
+  for (const name of ["Plankton", "Moonlight"]) await tab.use(`Verdict on ${name}`, "partner");
+  await tab.use("Sunny shelf", "bottom");
+  await tab.press("Subtract my theory");
+  await checkEverySize(tab, "a careless plan");
 });
