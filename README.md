@@ -48,6 +48,7 @@ Where the brief is silent, these were chosen:
 - All of a browser's tabs play one game. If one tab changes anything while a second is asking to run a season or treat the reef, a yes there does nothing, and says so.
 - With the theory subtracted, the logbook has each result's leftover too. The CSV has only the results.
 - With forced colors, as in a high contrast theme, just the picked treatment's tanks are outlined. The picked treatment, pair and lab are filled with the system's highlight.
+- From 320 pixels wide, with the browser's text at up to 24 pixels, "One by one" has no overlap and no sideways scrolling. Where there's too little room, each verdict gets a line to itself.
 - A season with no tank treated has a heading of its own. That goes by the plan alone, so it gives no answer away.
 
 ### Subtracting a theory from the pairs

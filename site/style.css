@@ -103,6 +103,12 @@ body {
   .cards { grid-template-columns: repeat(2, minmax(0, 1fr)) }
 }
 
+/* On a small phone, or with large text, tabs wrap so that none is out of sight. */
+@media (width < 20rem) {
+  .masthead > :has([role="tab"]), .reef-number { grid-column: 1 / -1 }
+  .page [role="tablist"] { flex-wrap: wrap; gap: 0 0.75rem }
+}
+
 /* Forced colors drop shadows and tints, so whatever is picked is filled with the system's own color.
    A tank's button lies over its picture, so rack.css outlines the tank instead. */
 @media (forced-colors: active) {

@@ -18,3 +18,7 @@ select.named { border-color: var(--tint); color: var(--foreground) }
 .tally b { white-space: nowrap }
 .tally .full { color: var(--good) }
 .tally .over { color: var(--sun) }
+
+@media (width < 20rem) {
+  .tally { grid-template-columns: 1fr }
+}

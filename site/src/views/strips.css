@@ -38,8 +38,17 @@
 /* On a phone, each plot gets a line to itself. */
 @media (width < 42rem) {
   .strip { grid-template-columns: minmax(0, 1fr) auto 9.3rem; gap: 0.2rem 0.5rem; padding-block: 0.45rem }
-  .strip .plot { grid-area: 2 / 1 / 3 / -1; width: auto; min-width: calc(100% - 1rem); margin-inline: 0.5rem }
+  .strip .plot { grid-area: 2 / 1 / 3 / -1; width: calc(100% - 1rem); margin-inline: 0.5rem }
   .name { gap: 0.3rem; font-size: 0.85rem }
   .verdict { grid-area: 1 / 3 }
   .tangle { grid-area: 3 / 1 / 4 / -1 }
+}
+
+/* On a small phone, or with large text, so does each verdict. A difference that has no room beside
+   its name goes under it. */
+@media (width < 24rem) {
+  .strip { display: flex; flex-wrap: wrap }
+  .difference { margin-inline-start: auto }
+  .verdict { width: 100% }
+  .strip .plot, .tangle { order: 1 }
 }
