@@ -1,6 +1,9 @@
 #!/usr/bin/env node
-// "One by one" has to be readable on a small phone, and with large text.
+// "One by one" has to be readable on a small phone, and with large text, and every screen has to fit.
 import { expect, withTab } from "./chromium.mjs";
+
+// Each has a width and a size of text, in pixels.
+const phones = [[320, 16], [320, 24], [390, 20], [390, 24]];
 
 // Every way in which the words, icons, plots and pickers of "One by one" can't be read.
 function faults() {
@@ -45,11 +48,18 @@ function faults() {
   return found;
 }
 
-async function check(tab, what, width, text) {
+// The boxes on any screen that are too narrow for what's in them.
+function overfull() {
+  return [...document.querySelectorAll("html, .panel, .cards li, .corner")]
+    .filter(box => box.scrollWidth > box.clientWidth)
+    .map(box => box.innerText.split("\n")[0]);
+}
+
+async function check(tab, what, width, text, study = faults) {
   await tab.send("Page.setFontSizes", { fontSizes: { standard: text } });
   await tab.resize(width, 800);
   expect("the text's size", await tab.run(() => getComputedStyle(document.documentElement).fontSize), `${text}px`);
-  expect(`${what}, ${width} wide, text at ${text}`, await tab.run(faults), []);
+  expect(`${what}, ${width} wide, text at ${text}`, await tab.run(study), []);
 }
 
 // A layout is tightest where it begins, so this tries the width of every whole rem up to a tablet's,
@@ -66,10 +76,7 @@ async function checkEverySize(tab, what) {
 await withTab(async tab => {
   await tab.startReef(2718);
   await tab.press("Fill", "One treatment at a time", "Run season 1", "Notebook");
-  for (const [width, text] of [[320, 16], [320, 24], [390, 20], [390, 24]]) {
-    await check(tab, "one at a time", width, text);
-  }
-
+  for (const [width, text] of phones) await check(tab, "one at a time", width, text);
   await checkEverySize(tab, "one at a time");
 
   // This has the longest words, and then an axis with negative numbers. Moonlight is in every
@@ -82,4 +89,12 @@ await withTab(async tab => {
   await tab.use("Sunny shelf", "bottom");
   await tab.press("Subtract my theory");
   await checkEverySize(tab, "a careless plan");
+
+  for (const presses of [
+    ["In pairs"], ["Logbook"], ["Tanks", "Season 1"], ["Season 2"], ["Reef"],
+    ["Treat the reef", "Yes, treat it", "Lab 1: misled"],
+  ]) {
+    await tab.press(...presses);
+    for (const [width, text] of phones) await check(tab, presses[0], width, text, overfull);
+  }
 });
