@@ -103,10 +103,13 @@ body {
   .cards { grid-template-columns: repeat(2, minmax(0, 1fr)) }
 }
 
-/* On a small phone, or with large text, tabs wrap so that none is out of sight. */
+/* On a small phone, or with large text, rows wrap so that nothing is out of sight. */
 @media (width < 20rem) {
   .masthead > :has([role="tab"]), .reef-number { grid-column: 1 / -1 }
   .page [role="tablist"] { flex-wrap: wrap; gap: 0 0.75rem }
+  .segmented { flex-wrap: wrap; max-width: 100% }
+  .page button { max-width: 100%; white-space: normal }
+  .cards { grid-template-columns: minmax(0, 1fr) }
 }
 
 /* Forced colors drop shadows and tints, so whatever is picked is filled with the system's own color.

@@ -28,3 +28,7 @@ h3 { font-size: 1rem }
 @media (width < 48rem) {
   .lab-grid { grid-template-columns: minmax(0, 1fr) }
 }
+
+@media (width < 20rem) {
+  .chosen :global(.cards) { grid-template-columns: minmax(0, 1fr) }
+}

@@ -23,3 +23,7 @@
 .web g { color: var(--tint) }
 .web figcaption { margin: 0; color: var(--muted-foreground); font-size: 0.8rem }
 .web b { display: block; color: var(--foreground); font-size: 1.05rem }
+
+@media (width < 20rem) {
+  .web { grid-template-columns: minmax(0, 1fr) }
+}

@@ -21,7 +21,7 @@
 
 .closeup { display: grid; gap: 0.7rem }
 .closeup h3 { font-size: 1.15rem }
-.corners { display: grid; grid-template-columns: 1fr 1fr; gap: 0.4rem }
+.corners { display: grid; grid-template-columns: repeat(2, minmax(0, 1fr)); gap: 0.4rem }
 
 .corner {
   display: grid;
@@ -31,9 +31,10 @@
   padding: 0.45rem;
   border-radius: 8px;
   background: var(--background);
+  text-align: center;
 }
 
-.corner svg { width: 5.5rem; height: auto; overflow: visible }
+.corner svg { width: min(5.5rem, 30vw); height: auto; overflow: visible }
 .corner b { font-size: 1.3rem; line-height: 1.1 }
 .corner small:last-child { color: var(--muted-foreground) }
 
