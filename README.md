@@ -11,7 +11,7 @@ The game is saved in the browser. Everyone who enters the same number under **Ne
 It's written in Stet, whose pages are experimental. It has been tried only in Chromium.
 
     stet run --watch    # serves it at http://127.0.0.1:8080, and needs Node 22.15 or later
-    stet test
+    stet test           # with --scripts, it also tries high contrast and large text in Chromium
     stet prove
     stet release        # writes the site to site/dist
 
@@ -39,6 +39,8 @@ The owner has settled these:
 - At the ending, a verdict that was left open has a question mark, as a lab's open one does, and earns no point.
 - No earlier season answers a warning of identical assignments.
 - It's a known limit that if two tabs save within a few milliseconds, one move can be lost, even a season.
+- It's a known limit that a move in another tab clears Undo.
+- It's a known limit that on a phone, a slow double tap on "Plan season 2" can run a finished plan that has no warning.
 
 Where the brief is silent, these were chosen:
 
@@ -149,6 +151,7 @@ These are in site/src/app.stet, and cover any control that's added later too. Th
 - The comparison by season, Overlapping's plans, and which answers the player is told that their results held.
 - That the page shows nothing of the labs before the reef is treated or after a new one starts, shows the same labs in two tabs, after a reload and for an earlier version's save, and leaves the save alone.
 - That the labs and the logbook fit a phone, and that the keyboard works the picture. That the page doesn't freeze was only measured by hand.
+- High contrast and large text, by the scripts in test/, since Stet's page tests can set neither. With Chromium's emulation of forced colors, light and dark, the pixels have to show just what's picked, in readable text. "One by one" is measured at many widths from 320 pixels, with text at 16, 20 and 24, and the other screens at four of those sizes.
 - That the game teaches what it means to. On 40 reefs, the theory that fits best is the true one on at least 38 after three scattered seasons, and on at most 8 after three seasons of one treatment at a time.
 
 ## The code
