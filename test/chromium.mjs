@@ -1,5 +1,5 @@
 // Drives the built site in Chromium, for the settings that Stet's page tests can't change: forced
-// colors, and the size of the browser's text. `stet test --scripts` gives SITE and PORT.
+// colors, and the size of the browser's text. `stet test --scripts` puts the site in SITE.
 import { spawn } from "node:child_process";
 import { once } from "node:events";
 import { mkdtemp, readFile, rm } from "node:fs/promises";
@@ -7,7 +7,7 @@ import { createServer } from "node:http";
 import { tmpdir } from "node:os";
 import { extname, join } from "node:path";
 
-const { SITE, PORT, CHROME, CHROME_PATH } = process.env;
+const { SITE, CHROME, CHROME_PATH } = process.env;
 const types = { ".html": "text/html", ".css": "text/css", ".js": "text/javascript" };
 
 async function serve(request, response) {
@@ -99,7 +99,7 @@ export function expect(what, found, wanted) {
 }
 
 export async function withTab(steps) {
-  const server = createServer(serve).listen(Number(PORT), "127.0.0.1");
+  const server = createServer(serve).listen(0, "127.0.0.1");
   await once(server, "listening");
   const profile = await mkdtemp(join(tmpdir(), "twelve-tanks-"));
 
