@@ -1,24 +1,34 @@
 // Plans and reefs that several files' tests share.
+import random { Rng }
 import ./game { Game, Report }
 import ./lab { Mix, Pair, Treatment }
 import ./plan { Plan, one_at_a_time }
 import ./theory { Theory }
 import ./world { World }
 
-// Reads a row for each treatment in turn, with an x for each tank that gets it.
-pub fn plan_of(rows: [Str]) -> Plan {
-  var plan = Plan {}
-  for index, row in rows {
-    for tank, mark in row.replace(" ", "").bytes {
-      if mark == 'x' { plan.toggle(tank, Treatment.all[index]) }
-    }
+// A row has an x for each tank that gets a treatment, from A1 on. It may stop short.
+pub const no_tank = ".... .... ...."
+pub const every_tank = "xxxx xxxx xxxx"
+pub const left_half = "xx.. xx.. xx.."
+pub const right_half = "..xx ..xx ..xx"
+
+// The same plan, except that each of these treatments gets just the tanks in its row.
+pub fn changed(take plan: Plan, changes: [(Treatment, Str)]) -> Plan {
+  for (treatment, row) in changes {
+    marks = row.replace(" ", "")
+    for tank, edit mix in plan.mixes { mix.set(treatment, marks.bytes.get(tank) == 'x') }
   }
 
   plan
 }
 
+// Reads a row for each treatment in turn.
+pub fn plan_of(rows: [Str]) -> Plan {
+  changed(Plan {}, List.filled_by(rows.size, at => (Treatment.all[at], rows[at])))
+}
+
 // Seven columns of Plackett and Burman's design. Any two treatments share exactly three tanks.
-pub const balanced_rows: [Str; 7] = [
+pub const balanced = plan_of([
   "xx.x xx.. .x..",
   ".xx. xxx. ..x.",
   "x.xx .xxx ....",
@@ -26,7 +36,10 @@ pub const balanced_rows: [Str; 7] = [
   "..x. xx.x xx..",
   "...x .xx. xxx.",
   ".... x.xx .xxx",
-]
+])
+
+// One treatment at a time. Like the balanced plan, it has no warnings.
+pub const singly = plan_of(["x", ".x", "..x", "...x", ".... x", ".... .x", ".... ..x"])
 
 // The tanks that one treatment gets. Random plans seldom have a warning, so tests draw each
 // treatment's tanks from these few, which often coincide.
@@ -41,6 +54,17 @@ pub table Pattern | row: Str {
   right           | "..xx ..xx ..xx"
   left_and_last   | "xx.. xx.. xx.x"
   left_but_first  | ".x.. xx.. xx.."
+}
+
+pub fn patterned_plan(patterns: [Pattern]) -> Plan { plan_of(patterns.map(pattern => pattern.row)) }
+
+pub fn draw_pattern(edit rng: Rng) -> Pattern { Pattern.all[rng.below(Pattern.all.size)] }
+
+// Draws a pattern for each treatment.
+pub fn draw_patterns(edit rng: Rng) -> [Pattern; 7] {
+  var patterns = [Pattern.nowhere; 7]
+  for edit pattern in patterns { pattern = draw_pattern(edit rng) }
+  patterns
 }
 
 // Current adds 16, Chill adds 10, and Plankton takes away 12. Shade and Snails add 22 together,
@@ -74,9 +98,7 @@ pub fn finished_game(world: World, plans: [Plan], theory: Theory = Theory {}) ->
 }
 
 // This is the balanced plan, its reverse, and one treatment at a time.
-pub fn three_plans() -> List<Plan> {
-  [plan_of(balanced_rows), plan_of(balanced_rows).flipped(), one_at_a_time()]
-}
+pub fn three_plans() -> List<Plan> { [balanced, balanced.flipped(), one_at_a_time()] }
 
 pub fn true_theory(world: World) -> Theory {
   var theory = Theory { sunny: world.sunny }

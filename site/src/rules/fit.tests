@@ -1,6 +1,8 @@
 import random
 import ./evidence { square }
-import ./examples { Pattern, calm_world, game_of, plan_of, three_plans, true_theory }
+import ./examples {
+  calm_world, draw_patterns, game_of, patterned_plan, plan_of, three_plans, true_theory,
+}
 import ./lab { Shelf, factors, pairs }
 import ./plan { Plan, one_at_a_time, scattered }
 import ./world { ReefNumber, Role, World }
@@ -49,7 +51,7 @@ fn drawn_plans(seed: u32) -> List<Plan> {
   var rng = random.new(seed)
   List.filled_by(rng.between(1, 3), _ => {
     if rng.below(2) == 0 { return scattered(edit rng) }
-    plan_of(List.filled_by(7, _ => Pattern.all[rng.below(Pattern.all.size)].row))
+    patterned_plan(draw_patterns(edit rng))
   })
 }
 

@@ -1,4 +1,4 @@
-import ./examples { balanced_rows, calm_world, plan_of }
+import ./examples { balanced, calm_world }
 import ./lab { Treatment }
 import ./plan { one_at_a_time }
 
@@ -13,10 +13,9 @@ test "a season gives each tank one result" {
 
 test "seasons are run once each, in order, and there are three" {
   var game = Game(World(7))
-  plan = plan_of(balanced_rows)
-  expect not game.run_season(1, plan)
+  expect not game.run_season(1, balanced)
   for season in 0..3 {
-    expect game.run_season(season, plan)
+    expect game.run_season(season, balanced)
     expect not game.run_season(season, Plan {})
   }
 

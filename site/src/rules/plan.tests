@@ -1,5 +1,5 @@
 import random
-import ./examples { balanced_rows, plan_of }
+import ./examples { balanced, plan_of }
 import ./lab { pairs }
 
 test "toggling changes one treatment in one tank" (before: Plan, tank: Tank, treatment: Treatment) {
@@ -35,7 +35,7 @@ test "flipping swaps every assignment" (plan: Plan, tank: Tank, treatment: Treat
 }
 
 test "one season can test every pair, or none" {
-  expect pairs.all(pair => can_test([plan_of(balanced_rows)], pair))
+  expect pairs.all(pair => can_test([balanced], pair))
   expect not pairs.any(pair => can_test([one_at_a_time()], pair))
 }
 

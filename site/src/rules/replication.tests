@@ -1,4 +1,4 @@
-import ./examples { Pattern, finished_game, game_of, plan_of, three_plans }
+import ./examples { Pattern, finished_game, game_of, patterned_plan, three_plans }
 import ./lab { Season, Treatment }
 import ./verdicts { questions }
 import ./world { ReefNumber }
@@ -146,7 +146,7 @@ test "any lab, and the player's own results, agree with the plain model" (
   set_time_limit(120s)
   plans = seasons[..last + 1].map(drawn => match drawn {
     :random(plan) => plan
-    :patterned(patterns) => plan_of(patterns.map(pattern => pattern.row))
+    :patterned(patterns) => patterned_plan(patterns)
   })
 
   found = replicate(finished_game(World(reef), plans, theory: said)) else panic("the game is over")

@@ -1,13 +1,8 @@
-import ./examples { balanced_rows, plan_of }
+import ./examples { balanced, changed, every_tank, left_half, no_tank, right_half }
 
-// Starts from a plan that has no warnings, and gives some treatments other tanks.
-fn plan_with(changes: [(Treatment, Str)]) -> Plan {
-  var rows = balanced_rows
-  for (treatment, row) in changes { rows[Int(treatment)] = row }
-  plan_of(rows)
+fn warnings_with(changes: [(Treatment, Str)]) -> List<Warning> {
+  warnings(changed(balanced, changes))
 }
-
-fn warnings_with(changes: [(Treatment, Str)]) -> List<Warning> { warnings(plan_with(changes)) }
 
 test "a balanced plan has no warnings" { expect warnings_with([]) == [] }
 
@@ -23,14 +18,14 @@ test "treatments that fill just one shelf are named with it, in one warning" {
 }
 
 test "opposites can't be told apart either" {
-  expect warnings_with([(:shade, "xx.. xx.. xx.."), (:chill, "..xx ..xx ..xx")])
+  expect warnings_with([(:shade, left_half), (:chill, right_half)])
     == [:opposite(:treatment(:shade), :treatment(:chill))]
   expect warnings_with([(:chill, "xxxx xxxx ....")])
     == [:opposite(:treatment(:chill), :shelf(:bottom))]
 }
 
 test "a treatment in no tank or in every tank has nothing to be compared with" {
-  expect warnings_with([(:shade, ""), (:chill, "xxxx xxxx xxxx")])
+  expect warnings_with([(:shade, no_tank), (:chill, every_tank)])
     == [:unused(:shade), :everywhere(:chill)]
 }
 
@@ -39,9 +34,9 @@ test "in an empty plan, all seven treatments are identical" {
 }
 
 test "no tank or every tank is answered by one season that had some tanks but not all" {
-  nowhere = plan_with([(:snails, "")])
-  all_over = plan_with([(:snails, "xxxx xxxx xxxx")])
-  tried = plan_with([(:snails, each("x", ".... .... ...x", ".xxx xxxx xxxx", "xxxx"))])
+  nowhere = changed(balanced, [(:snails, no_tank)])
+  all_over = changed(balanced, [(:snails, every_tank)])
+  tried = changed(balanced, [(:snails, each("x", ".... .... ...x", ".xxx xxxx xxxx", "xxxx"))])
   for plan in [nowhere, all_over] {
     expect warnings(plan).size == 1
     expect unanswered_warnings(plan, []) == warnings(plan)
@@ -52,29 +47,29 @@ test "no tank or every tank is answered by one season that had some tanks but no
 }
 
 test "opposites are answered by one season in which they were neither opposite nor identical" {
-  plan = plan_with([(:chill, "xxxx xxxx ....")])
-  same = plan_with([(:chill, ".... .... xxxx")])
-  apart = plan_with([(:chill, each("xxxx xxxx ...x", ".... .... xxx.", ""))])
+  plan = changed(balanced, [(:chill, "xxxx xxxx ....")])
+  same = changed(balanced, [(:chill, ".... .... xxxx")])
+  apart = changed(balanced, [(:chill, each("xxxx xxxx ...x", ".... .... xxx.", no_tank))])
   expect unanswered_warnings(plan, [plan, same]) == [:opposite(:treatment(:chill), :shelf(:bottom))]
   expect unanswered_warnings(plan, [apart, plan]) == []
   expect unanswered_warnings(plan, [same, apart]) == []
 }
 
 test "identical assignments are warned of, even once an earlier season has separated them" {
-  row = each("x... x... xx..", ".... xxxx ....", "", "xxxx xxxx xxxx")
-  plan = plan_with([(:shade, row), (:chill, row)])
+  row = each("x... x... xx..", ".... xxxx ....", no_tank, every_tank)
+  plan = changed(balanced, [(:shade, row), (:chill, row)])
   expect warnings(plan) is [:identical(_)]
-  expect unanswered_warnings(plan, [plan_with([])]) == warnings(plan)
+  expect unanswered_warnings(plan, [balanced]) == warnings(plan)
 }
 
 test "no tank and every tank are opposites once both are answered, until they're separated" {
-  past = plan_with([(:shade, "xx.. xx.. xx.."), (:chill, "..xx ..xx ..xx")])
-  plan = plan_with([(:shade, ""), (:chill, "xxxx xxxx xxxx")])
+  past = changed(balanced, [(:shade, left_half), (:chill, right_half)])
+  plan = changed(balanced, [(:shade, no_tank), (:chill, every_tank)])
   expect unanswered_warnings(plan, [past]) == [:opposite(:treatment(:shade), :treatment(:chill))]
-  expect unanswered_warnings(plan, [past, plan_with([])]) == []
+  expect unanswered_warnings(plan, [past, balanced]) == []
 
   // Shade has a twin here, so it has no warning of its own to be answered.
-  twinned = plan_with([(:shade, ""), (:snails, ""), (:chill, "xxxx xxxx xxxx")])
+  twinned = changed(balanced, [(:shade, no_tank), (:snails, no_tank), (:chill, every_tank)])
   expect unanswered_warnings(twinned, [past])
     == [:identical([:treatment(:shade), :treatment(:snails)])]
 }

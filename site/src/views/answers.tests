@@ -3,8 +3,11 @@ import test_tabs { BrowserTab, css }
 import ../player {
   fill, name_all, open_calm_reef, open_ending, open_game, open_notebook, treat_reef, wait_for_labs,
 }
-import ../rules/examples { Pattern, balanced_rows, calm_world, finished_game, game_of, plan_of }
-import ../rules/lab { Pair, tank_label }
+import ../rules/examples {
+  Pattern, balanced, calm_world, changed, draw_patterns, finished_game, game_of, left_half,
+  patterned_plan, plan_of, right_half,
+}
+import ../rules/lab { Pair }
 import ../rules/plan { Plan, one_at_a_time, overlapping }
 
 with test_tabs
@@ -88,8 +91,7 @@ test "the lessons tell a half-tested pair, and a treatment that the sun made loo
 }
 
 test "an evenly spread design is praised" {
-  plan = plan_of(balanced_rows)
-  tab = open_game(game_of(calm_world(), [plan, plan.flipped()]))
+  tab = open_game(game_of(calm_world(), [balanced, balanced.flipped()]))
   treat_reef(tab, "")
   expect tab.texts(css(".lessons li.right")) == [
     "Shade and Snails shared 6 tanks and were tried apart too, so their teamwork could show.",
@@ -99,17 +101,8 @@ test "an evenly spread design is praised" {
 
 const about_the_labs = "The labs below can sometimes get around that, because they know how many treatments have each role and how large the effects usually are. Real researchers rarely do."
 
-fn moved(take plan: Plan, treatment: Treatment, tanks: Str) -> Plan {
-  for tank in 0..12 {
-    plan.mixes[tank].set(treatment, tanks.contains(tank_label(tank)))
-  }
-
-  plan
-}
-
 test "the ending says how the labs can find what comparing tanks couldn't" {
-  plan =
-    moved(moved(one_at_a_time(), :moonlight, "A1 A2 B1 B2 C1 C2"), :snails, "A3 A4 B3 B4 C3 C4")
+  plan = changed(one_at_a_time(), [(:moonlight, left_half), (:snails, right_half)])
   tab = open_ending(2718, [plan])
   expect tab.texts(css(".lessons li"))[..2] == [
     "Minerals and Chill never shared a tank, so no tank showed their teamwork. Overlapping treatments lets one season try all 21 pairs.",
@@ -125,7 +118,7 @@ test "the ending says how the labs can find what comparing tanks couldn't" {
 }
 
 test "a sound design whose pair never met is told how the labs found it" {
-  tab = open_ending(2718, [moved(overlapping(0), :chill, "A3 A4 B2 C3 C4")])
+  tab = open_ending(2718, [changed(overlapping(0), [(:chill, "..xx .x.. ..xx")])])
   expect tab.has_text(
     css(".lessons"),
     "Minerals and Chill never shared a tank, so no tank showed their teamwork.",
@@ -153,12 +146,9 @@ test "just when the pair never met or two things changed in step, the ending exp
   // Plans are drawn until they're of this kind, which is judged from their rows as text.
   var plans = List<Plan>()
   loop {
-    drawn = List.filled_by(seasons, _ => {
-      List.filled_by(7, _ => Pattern.all[rng.below(Pattern.all.size)])
-    })
-
+    drawn = List.filled_by(seasons, _ => draw_patterns(edit rng))
     rows = List.filled_by(10, at => {
-      drawn.map(season => (season + [Pattern.top, :middle, :bottom])[at].row).join(" ")
+      drawn.map(season => (season[..] + [Pattern.top, :middle, :bottom])[at].row).join(" ")
     })
 
     (first, second) = (rows[Int(world.pair.first)], rows[Int(world.pair.second)])
@@ -168,7 +158,7 @@ test "just when the pair never met or two things changed in step, the ending exp
       row.has('x') and row.has('.') and rows.count(other => other == row or other == reversed) > 1
     })
 
-    plans = drawn.map(season => plan_of(season.map(pattern => pattern.row)))
+    plans = drawn.map(season => patterned_plan(season))
     if meets == does_pair_meet and follows == is_in_step { break }
   }
 

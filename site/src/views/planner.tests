@@ -4,7 +4,10 @@ import ../player {
   fill, give, mix_in, name_all, open_calm_reef, open_notebook, open_planned, open_planned_after,
   start_reef,
 }
-import ../rules/examples { Pattern, balanced_rows, plan_of }
+import ../rules/examples {
+  Pattern, balanced, changed, draw_pattern, draw_patterns, every_tank, left_half, no_tank,
+  patterned_plan, plan_of, right_half, singly,
+}
 import ../rules/lab { Season }
 
 with test_tabs
@@ -73,12 +76,11 @@ test "in every season, each of five identical groups is shown and asked about" {
 
 test "in every season, a sound plan is run at once, and one warning is enough to ask" {
   season = each(0, 1, 2)
-  expect_warnings(open_planned(season, plan_of(balanced_rows)), season, [])
+  expect_warnings(open_planned(season, balanced), season, [])
 
   // After season 1, the earlier seasons have separated these two. They're identical all the same.
-  var rows = balanced_rows
-  rows[6] = rows[5]
-  expect_warnings(open_planned(season, plan_of(rows)), season, [
+  chills_row = "...x .xx. xxx."
+  expect_warnings(open_planned(season, changed(balanced, [(:moonlight, chills_row)])), season, [
     "Chill and Moonlight have identical assignments.",
   ])
 }
@@ -131,14 +133,12 @@ fn model_headlines(patterns: [Pattern], earlier: [[Pattern; 7]]) -> List<Text> {
   identical + others
 }
 
-fn plan_from(patterns: [Pattern]) -> Plan { plan_of(patterns.map(pattern => pattern.row)) }
-
 test "the planner's list is just what a plain model says" (
   patterns: [Pattern; 7],
   first: [Pattern; 7],
   second: [Pattern; 7],
 ) {
-  plan = plan_from(patterns)
+  plan = patterned_plan(patterns)
   expect warnings(plan).map(headline) == model_headlines(patterns, [])
 
   // Seasons that are drawn afresh answer most warnings, so a repeat of this plan is tried too.
@@ -150,7 +150,7 @@ test "the planner's list is just what a plain model says" (
     [patterns, first],
   ]
   for earlier in histories {
-    expect unanswered_warnings(plan, earlier.map(season => plan_from(season))).map(headline)
+    expect unanswered_warnings(plan, earlier.map(season => patterned_plan(season))).map(headline)
       == model_headlines(patterns, earlier)
   }
 }
@@ -167,7 +167,7 @@ test "the list is what the model says when one treatment is in no tank and anoth
   (now[Int(absent)], now[Int(constant)]) = (:nowhere, :everywhere)
   for before in [history, (history.0, history.0), (:left, :right)] {
     (then[Int(absent)], then[Int(constant)]) = before
-    expect unanswered_warnings(plan_from(now), [plan_from(then)]).map(headline)
+    expect unanswered_warnings(patterned_plan(now), [patterned_plan(then)]).map(headline)
       == model_headlines(now, [then])
   }
 }
@@ -176,18 +176,15 @@ test "in every season, the page shows and asks about what the model says" {
   set_time_limit(120s)
   season = each(0, 1, 2)
   var rng = random.stream(each(0..8), season)
-  var patterns = [Pattern.nowhere; 7]
-  for edit pattern in patterns { pattern = Pattern.all[rng.below(Pattern.all.size)] }
+  patterns = draw_patterns(edit rng)
 
   // Each earlier season differs in a few treatments, so it answers some warnings and not others.
   var earlier = List.filled(season, patterns)
   for edit then in earlier {
-    for _ in 0..3 {
-      then[rng.below(7)] = Pattern.all[rng.below(Pattern.all.size)]
-    }
+    for _ in 0..3 { then[rng.below(7)] = draw_pattern(edit rng) }
   }
 
-  tab = open_planned_after(earlier.map(then => plan_from(then)), plan_from(patterns))
+  tab = open_planned_after(earlier.map(then => patterned_plan(then)), patterned_plan(patterns))
   expect_warnings(tab, season, model_headlines(patterns, earlier))
 }
 
@@ -195,21 +192,13 @@ test "a very long list of warnings is shown in full" {
   patterns: [Pattern; 7] = [:top, :top, :top, :not_top, :not_top, :not_top, :not_top]
   expected = model_headlines(patterns, [patterns, patterns])
   expect expected.size == 18
-  plan = plan_from(patterns)
+  plan = patterned_plan(patterns)
   expect_warnings(open_planned_after([plan, plan], plan), 2, expected)
 }
 
 const answered_note = "No warnings. Earlier seasons answer what this one can't."
-const every_tank = "xxxx xxxx xxxx"
 
 fn notes(tab: BrowserTab) -> List<Text> { tab.texts(css(".warnings p")) }
-
-// One treatment at a time, except that these treatments get other tanks.
-fn singly_but(changes: [(Treatment, Str)]) -> Plan {
-  var rows: [Str; 7] = ["x", ".x", "..x", "...x", ".... x", ".... .x", ".... ..x"]
-  for (treatment, row) in changes { rows[Int(treatment)] = row }
-  plan_of(rows)
-}
 
 test "a treatment that season 1 tried can be left out of season 2 with no question" {
   tab = open_calm_reef()
@@ -226,8 +215,8 @@ test "a treatment that season 1 tried can be left out of season 2 with no questi
 }
 
 test "no tank and every tank stay answered after a reload, and in a second tab" {
-  plan = singly_but([(:snails, ""), (:moonlight, every_tank)])
-  tabs = [open_planned_after([singly_but([])], plan), open_tab("/")]
+  plan = changed(singly, [(:snails, no_tank), (:moonlight, every_tank)])
+  tabs = [open_planned_after([singly], plan), open_tab("/")]
   expect notes(tabs[0]) == [answered_note]
   tabs[0].reload()
   tab = tabs[each(0, 1)]
@@ -236,19 +225,18 @@ test "no tank and every tank stay answered after a reload, and in a second tab" 
 }
 
 test "opposites that season 1 separated aren't warned of" {
-  plan =
-    singly_but([(:shade, "xxxx xxxx"), (:minerals, "xx.. xx.. xx.."), (:chill, "..xx ..xx ..xx")])
+  plan = changed(singly, [(:shade, "xxxx xxxx"), (:minerals, left_half), (:chill, right_half)])
   expect warnings(plan).map(headline) == [
     "Shade and the bottom shelf are exact opposites.",
     "Minerals and Chill are exact opposites.",
   ]
-  tab = open_planned_after([singly_but([])], plan)
+  tab = open_planned_after([singly], plan)
   expect notes(tab) == [answered_note]
   expect_warnings(tab, 1, [])
 }
 
 test "Run counts and asks about only the warning that's unanswered" {
-  tab = open_planned_after([], singly_but([(:snails, "")]))
+  tab = open_planned_after([], changed(singly, [(:snails, no_tank)]))
   expect_warnings(tab, 0, ["Snails isn't in any tank."])
   tab.click("Plan season 2")
   fill(tab, "Repeat last season")
@@ -259,7 +247,7 @@ test "Run counts and asks about only the warning that's unanswered" {
 }
 
 test "opposites that no season has separated are still warned of" {
-  plan = singly_but([(:shade, "xxxx xxxx")])
+  plan = changed(singly, [(:shade, "xxxx xxxx")])
   tab = open_planned_after([plan], plan)
   warning = "Shade and the bottom shelf are exact opposites."
   expect notes(tab) == ["{warning} If one helps, it will look as if the other harms."]
@@ -267,12 +255,10 @@ test "opposites that no season has separated are still warned of" {
 }
 
 test "no tank and every tank are exact opposites, if no season has separated the two" {
-  (shade, chill) = each(("xx.. xx.. xx..", "..xx ..xx ..xx"), (".... .x", ".... .x"))
-  (now_shade, now_chill) = each(("", every_tank), (every_tank, ""))
-  tab = open_planned_after([singly_but([(:shade, shade), (:chill, chill)])], singly_but([
-    (:shade, now_shade),
-    (:chill, now_chill),
-  ]))
+  (shade, chill) = each((left_half, right_half), (".... .x", ".... .x"))
+  (now_shade, now_chill) = each((no_tank, every_tank), (every_tank, no_tank))
+  past = changed(singly, [(:shade, shade), (:chill, chill)])
+  tab = open_planned_after([past], changed(singly, [(:shade, now_shade), (:chill, now_chill)]))
 
   warning = "Shade and Chill are exact opposites."
   expect notes(tab) == ["{warning} If one helps, it will look as if the other harms."]
@@ -280,8 +266,8 @@ test "no tank and every tank are exact opposites, if no season has separated the
 }
 
 test "no tank and every tank aren't called opposites in season 1, or once they've been separated" {
-  plan = singly_but([(:shade, ""), (:chill, every_tank)])
-  tab = open_planned_after([singly_but([])], plan)
+  plan = changed(singly, [(:shade, no_tank), (:chill, every_tank)])
+  tab = open_planned_after([singly], plan)
   expect notes(tab) == [answered_note]
   expect_warnings(tab, 1, [])
   expect_warnings(open_planned_after([], plan), 0, [
@@ -291,12 +277,14 @@ test "no tank and every tank aren't called opposites in season 1, or once they'v
 }
 
 test "a season with a treatment in every tank doesn't answer one with it in none" {
-  tab = open_planned_after([singly_but([(:snails, every_tank)])], singly_but([(:snails, "")]))
+  tab = open_planned_after([changed(singly, [(:snails, every_tank)])], changed(singly, [
+    (:snails, no_tank),
+  ]))
   expect_warnings(tab, 1, ["Snails isn't in any tank."])
 }
 
 test "season 1 answers for season 3, but not for a new game on the same reef" {
-  tab = open_planned_after([singly_but([])], singly_but([(:snails, "")]))
+  tab = open_planned_after([singly], changed(singly, [(:snails, no_tank)]))
   expect_warnings(tab, 1, [])
   tab.click("Plan season 3")
   fill(tab, "Repeat last season")
@@ -311,14 +299,14 @@ test "season 1 answers for season 3, but not for a new game on the same reef" {
 }
 
 test "two treatments that are left out are still identical, though season 1 tried both" {
-  plan = singly_but([(:snails, ""), (:chill, ""), (:moonlight, every_tank)])
-  tab = open_planned_after([singly_but([])], plan)
+  plan = changed(singly, [(:snails, no_tank), (:chill, no_tank), (:moonlight, every_tank)])
+  tab = open_planned_after([singly], plan)
   expect_warnings(tab, 1, ["Snails and Chill have identical assignments."])
 }
 
 test "verdicts neither answer a warning nor bring one back" {
-  plan = singly_but([(:snails, ""), (:moonlight, every_tank)])
-  tab = open_planned_after([singly_but([(:snails, "")])], plan)
+  plan = changed(singly, [(:snails, no_tank), (:moonlight, every_tank)])
+  tab = open_planned_after([changed(singly, [(:snails, no_tank)])], plan)
   tab.click("Notebook")
   name_all(tab)
   tab.type("Verdict on Moonlight", each("Not sure", "Harms"))
