@@ -1,5 +1,7 @@
 import test_tabs { css, open_tab }
-import ./player { fill, open_calm_reef, open_game, open_notebook, start_reef, treat_reef }
+import ./player {
+  fill, open_calm_reef, open_game, open_notebook, start_reef, stored_save, treat_reef,
+}
 import ./rules/examples { calm_world, game_of, plan_of }
 import ./rules/world { World }
 
@@ -90,11 +92,11 @@ test "no one key, pressed as a dialog opens, takes a step that can't be undone" 
     each(("Tanks", "Run season 2"), ("Reef", "Treat the reef"), ("Reef", "New reef"))
   tab = open_notebook()
   tab.click(screen)
-  before = tab.stored(:local, "twelve-tanks")
+  before = stored_save(tab)
   tab.press_in(button, "enter")
   expect tab.count(css("dialog")) == 1
   tab.press(each("enter", "space", "escape"))
-  expect tab.stored(:local, "twelve-tanks") == before
+  expect stored_save(tab) == before
 }
 
 // A dot's tip is let off, since the logbook has a row for each dot.

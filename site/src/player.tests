@@ -8,6 +8,14 @@ import ./rules/plan { Plan }
 import ./rules/theory { Theory }
 import ./rules/world { ReefNumber, World }
 
+// This isn't taken from session.stet, since a new key there would lose everyone's saved game.
+pub const save_key = "twelve-tanks"
+
+pub fn stored_save(tab: BrowserTab) -> Text? { tab.stored(:local, save_key) }
+
+// The page hears this as another tab's write.
+pub fn store_save(tab: BrowserTab, text: Str) { tab.store(:local, save_key, text) }
+
 // Opens the page on a game that was saved earlier.
 pub fn open_game(game: Game) -> BrowserTab { open_save("\{\"game\":{json.encode(game)}}") }
 
@@ -26,7 +34,7 @@ pub fn open_planned_after(earlier: [Plan], draft: Plan) -> BrowserTab {
 pub fn open_save(text: Str) -> BrowserTab {
   tab = open_blank_tab()
   tab.visit("/")
-  tab.store(:local, "twelve-tanks", text)
+  store_save(tab, text)
   tab.reload()
   tab
 }

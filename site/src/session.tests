@@ -1,7 +1,7 @@
 // Whole games, played through the page, in which no result may change.
 import random
 import test_tabs { BrowserTab, css, open_tab }
-import ./player { fill, give, mix_in, name_all, open_game, start_reef }
+import ./player { fill, give, mix_in, name_all, open_game, start_reef, stored_save }
 import ./rules/examples { game_of, three_plans }
 import ./rules/game { Game }
 import ./rules/lab { tank_label }
@@ -216,8 +216,8 @@ test "whatever another tab does during a question, a yes changes nothing, and sa
   slow.click(ask)
   quick = open_tab("/")
   make(quick, Change.all[each(0..Change.all.size)])
-  before = quick.stored(:local, "twelve-tanks")
+  before = stored_save(quick)
   slow.click(yes)
-  expect quick.stored(:local, "twelve-tanks") == before
+  expect stored_save(quick) == before
   expect slow.is_visible("Another tab has changed the game, so nothing was done.")
 }

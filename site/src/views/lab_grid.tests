@@ -1,5 +1,5 @@
 import test_tabs { css }
-import ../player { fill, open_ending, open_game, treat_reef, wait_for_labs }
+import ../player { fill, open_ending, open_game, stored_save, treat_reef, wait_for_labs }
 import ../rules/examples { game_of }
 import ../rules/plan { Plan, one_at_a_time, overlapping }
 import ../rules/world { World }
@@ -28,7 +28,7 @@ test "pressing a lab shows its verdicts and no more, and a plan that wasn't run 
   tab = open_game(game_of(World(2718), [one_at_a_time()]))
   fill(tab, "Scatter all seven")
   treat_reef(tab, "")
-  saved = tab.stored(:local, "twelve-tanks")
+  saved = stored_save(tab)
   wait_for_labs(tab)
   expect tab.texts(css(".counts li")) == ["0 solved", "80 unsure", "20 misled"]
 
@@ -46,7 +46,7 @@ test "pressing a lab shows its verdicts and no more, and a plan that wasn't run 
   ]
 
   expect tab.texts(css(".chosen")) == [lines.join(" ")]
-  expect tab.stored(:local, "twelve-tanks") == saved
+  expect stored_save(tab) == saved
 }
 
 test "the lab that has this reef's luck says what the player's own results do" {

@@ -1,6 +1,9 @@
 import json
 import test_tabs { BrowserTab, css, open_tab, wait }
-import ../player { fill, open_ending, open_game, open_save, start_reef, treat_reef, wait_for_labs }
+import ../player {
+  fill, open_ending, open_game, open_save, start_reef, store_save, stored_save, treat_reef,
+  wait_for_labs,
+}
 import ../rules/examples { finished_game, game_of, true_theory }
 import ../rules/plan { one_at_a_time, overlapping }
 import ../rules/world { World }
@@ -69,7 +72,7 @@ fn mentions_labs(tab: BrowserTab) -> Bool { tab.screen().contains("labs") }
 test "two tabs show the same labs, also after a reload, and a new reef takes them from both" {
   set_time_limit(120s)
   first = open_ending(2718, List.filled(3, one_at_a_time()))
-  (shown, saved) = (first.texts(css(".labs")), first.stored(:local, "twelve-tanks"))
+  (shown, saved) = (first.texts(css(".labs")), stored_save(first))
   second = open_tab("/")
   first.reload()
   for tab in [first, second] {
@@ -78,7 +81,7 @@ test "two tabs show the same labs, also after a reload, and a new reef takes the
     expect tab.texts(css(".labs")) == shown and mentions_labs(tab)
   }
 
-  expect first.stored(:local, "twelve-tanks") == saved
+  expect stored_save(first) == saved
   start_reef(second, "2718")
   always(
     () => not mentions_labs(first) and not mentions_labs(second),
@@ -109,7 +112,7 @@ test "when one ending takes the place of another, the old labs go at once" {
   always(
     () => not (tab.is_visible("Reef 15") and tab.is_visible("A sound design")),
     () => {
-      tab.store(:local, "twelve-tanks", "\{\"game\":{next}}")
+      store_save(tab, "\{\"game\":{next}}")
       wait(1s)
     },
   )

@@ -1,7 +1,8 @@
 import json
 import test_tabs { BrowserTab, css, open_tab }
 import ../player {
-  fill, give, mix_in, open_calm_reef, open_game, open_notebook, open_save, start_reef, treat_reef,
+  fill, give, mix_in, open_calm_reef, open_game, open_notebook, open_save, save_key, start_reef,
+  store_save, stored_save, treat_reef,
 }
 import ../rules/examples { calm_world, game_of, three_plans }
 import ../rules/game { Game }
@@ -101,21 +102,21 @@ test "a yes to treating the reef doesn't end a game that another tab has started
 test "a reload before the first move keeps the reef" {
   tab = open_tab("/")
   title = reef_title(tab)
-  expect tab.stored(:local, "twelve-tanks") is not none
+  expect stored_save(tab) is not none
   tab.reload()
   expect reef_title(tab) == title
 }
 
 test "a damaged save gives way to a new game" {
   tab = open_tab("/")
-  tab.store(:local, "twelve-tanks", `{"game":{"world":7}}`)
+  store_save(tab, `{"game":{"world":7}}`)
   tab.reload()
   results = first_season(tab)
   expect results.size == 12
   tab.reload()
   tab.click("Season 1")
   expect tab.texts(css(".score")) == results
-  expect tab.stored(:local, "twelve-tanks.unread") == `{"game":{"world":7}}`
+  expect tab.stored(:local, "{save_key}.unread") == `{"game":{"world":7}}`
 }
 
 test "a save that has ended without a season counts as damaged" {
@@ -174,10 +175,10 @@ test "whatever the damage, the player is told, and the text is kept, until they 
 
   tab = open_save(good)
   expect not says_save_is_damaged(tab)
-  tab.store(:local, "twelve-tanks", damaged)
+  store_save(tab, damaged)
   expect says_save_is_damaged(tab)
   tab.reload()
-  expect says_save_is_damaged(tab) and tab.stored(:local, "twelve-tanks") == damaged
+  expect says_save_is_damaged(tab) and stored_save(tab) == damaged
 
   give(tab, "Chill", "A1")
   expect not says_save_is_damaged(tab)
