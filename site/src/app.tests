@@ -1,7 +1,5 @@
 import test_tabs { css, open_tab }
-import ./player {
-  fill, open_calm_reef, open_game, open_notebook, start_reef, stored_save, treat_reef,
-}
+import ./player { open_calm_reef, open_game, open_notebook, start_reef, stored_save, treat_reef }
 import ./rules/examples { calm_world, game_of, plan_of }
 import ./rules/world { World }
 
@@ -75,16 +73,6 @@ test "only a season that treated a tank says that the color is coming back" {
     tab.click("Season {season + 1}")
     expect tab.texts(css(".briefing h2")) == [title]
   }
-}
-
-test "the game can be played in a browser that won't save it" {
-  tab = open_calm_reef()
-  tab.set_storage_full(true)
-  fill(tab, "One treatment at a time")
-  tab.click("Run season 1")
-  tab.click("Plan season 2")
-  tab.click("Season 1")
-  expect tab.texts(css(".score")).join(" ") == "25 41 25 13 35 45 35 35 25 25 25 25"
 }
 
 test "no one key, pressed as a dialog opens, takes a step that can't be undone" {

@@ -71,6 +71,20 @@ pub fn fill(tab: BrowserTab, choice: Str) {
   tab.click(choice)
 }
 
+pub fn scores(tab: BrowserTab) -> List<Text> { tab.texts(css(".score")) }
+
+// Runs season 1 with one treatment at a time, and returns its scores.
+pub fn run_first_season(tab: BrowserTab) -> List<Text> {
+  fill(tab, "One treatment at a time")
+  tab.click("Run season 1")
+  scores(tab)
+}
+
+pub fn reef_title(tab: BrowserTab) -> List<Text> {
+  tab.click("Reef")
+  tab.texts(css(".scene h2"))
+}
+
 // In this season, the calm reef gives these colors:
 //   A1 Shade + Snails 47   A2 Shade 25      A3 Snails 25   A4 25
 //   B1 Current 51          B2 Current 51    B3 Current 51  B4 Current 51

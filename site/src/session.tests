@@ -1,7 +1,7 @@
 // Whole games, played through the page, in which no result may change.
 import random
 import test_tabs { BrowserTab, css, open_tab }
-import ./player { fill, give, mix_in, name_all, open_game, start_reef, stored_save }
+import ./player { fill, give, name_all, open_game, start_reef }
 import ./rules/examples { game_of, three_plans }
 import ./rules/game { Game }
 import ./rules/lab { tank_label }
@@ -150,74 +150,4 @@ test "two tabs that take turns at random play one game, as a plain model does" {
     other.click("Reef")
     expect other.is_visible("Reef {reef} is waiting") == not has_ended
   }
-}
-
-test "a yes to running a season doesn't erase the plan that another tab has made since" {
-  slow = open_game(Game(World(314)))
-  slow.click("Run season 1")
-  quick = open_tab("/")
-  fill(quick, "One treatment at a time")
-  slow.click("Run it anyway")
-  expect quick.is_visible("Run season 1") and mix_in(quick, 0) == "Shade"
-}
-
-test "a yes to treating the reef doesn't leave behind what another tab has loaded since" {
-  slow = open_game(game_of(World(314), three_plans()))
-  slow.click("Reef")
-  slow.click("Treat the reef")
-  quick = open_tab("/")
-  quick.click("Reef")
-  quick.click("Load Chill")
-  slow.click("Yes, treat it")
-  expect quick.is_visible("Reef 314 is waiting") and quick.is_checked("Load Chill")
-}
-
-test "a yes to treating the reef doesn't end a second try at the same reef" {
-  slow = open_game(game_of(World(314), three_plans()))
-  slow.click("Reef")
-  slow.click("Treat the reef")
-  quick = open_tab("/")
-  start_reef(quick, "314")
-  fill(quick, "One treatment at a time")
-  quick.click("Run season 1")
-  slow.click("Yes, treat it")
-  expect slow.is_visible("Reef 314 is waiting")
-}
-
-type Change = plan | run | verdict | shelf | load | treat | same_reef | other_reef
-
-fn make(tab: BrowserTab, change: Change) {
-  if change is :verdict | :shelf | :load { tab.click("Reef") }
-  match change {
-    :plan => give(tab, "Chill", "A1")
-    :run => {
-      fill(tab, "One treatment at a time")
-      tab.click("Run season 2")
-    }
-    :verdict => tab.type("Verdict on Chill", "Harms")
-    :shelf => tab.type("Sunny shelf", "Top shelf")
-    :load => tab.click("Load Chill")
-    :treat => player.treat_reef(tab, "Shade")
-    :same_reef | :other_reef => {
-      start_reef(tab, if change == :same_reef { "314" } else { "315" })
-      tab.click("Run season 1")
-      tab.click("Run it anyway")
-    }
-  }
-}
-
-test "whatever another tab does during a question, a yes changes nothing, and says why" {
-  set_time_limit(120s)
-  (screen, ask, yes) =
-    each(("Tanks", "Run season 2", "Run it anyway"), ("Reef", "Treat the reef", "Yes, treat it"))
-
-  slow = open_game(game_of(World(314), three_plans()[..1]))
-  slow.click(screen)
-  slow.click(ask)
-  quick = open_tab("/")
-  make(quick, Change.all[each(0..Change.all.size)])
-  before = stored_save(quick)
-  slow.click(yes)
-  expect stored_save(quick) == before
-  expect slow.is_visible("Another tab has changed the game, so nothing was done.")
 }

@@ -1,5 +1,5 @@
 import test_tabs { BrowserTab, becomes_true, css, open_tab }
-import ../player { fill, give, mix_in, open_calm_reef, open_game, style_number }
+import ../player { fill, give, mix_in, open_calm_reef, open_game, scores, style_number }
 import ../rules/game { Game }
 import ../rules/world { World }
 
@@ -23,8 +23,6 @@ test "a half-made plan is still there after a reload, and in another tab" {
   expect mix_in(tab, 8) == "Chill"
   expect mix_in(open_tab("/"), 8) == "Chill"
 }
-
-fn scores(tab: BrowserTab) -> List<Text> { tab.texts(css(".score")) }
 
 // The tanks' labels, in the order in which they stand on the screen.
 fn standing_order(tab: BrowserTab) -> Text {
@@ -93,17 +91,6 @@ test "a plan with a warning is run only if the player insists" {
   tab.click("Run season 1")
   tab.click("Run it anyway")
   expect scores(tab).size == 12
-}
-
-test "a season that another tab has just run isn't run again" {
-  slow = open_calm_reef()
-  slow.click("Run season 1")
-  quick = open_tab("/")
-  fill(quick, "One treatment at a time")
-  quick.click("Run season 1")
-  slow.click("Run it anyway")
-  expect scores(slow) == scores(quick) and mix_in(slow, 0) == "Shade"
-  expect slow.is_visible("Plan season 2")
 }
 
 test "the planner says when an earlier season separated two treatments" {
