@@ -27,8 +27,8 @@ pub fn open_planned(season: Season, draft: Plan) -> BrowserTab {
   open_planned_after(three_plans()[..season], draft)
 }
 
-pub fn open_planned_after(earlier: [Plan], draft: Plan) -> BrowserTab {
-  open_save(json.encode(Planned { game: game_of(calm_world(), earlier), draft }))
+pub fn open_planned_after(earlier: [Plan], draft: Plan, world: World = calm_world()) -> BrowserTab {
+  open_save(json.encode(Planned { game: game_of(world, earlier), draft }))
 }
 
 pub fn open_save(text: Str) -> BrowserTab {
@@ -94,6 +94,10 @@ pub fn open_notebook() -> BrowserTab {
   tab = open_game(game_of(calm_world(), [plan]))
   tab.click("Notebook")
   tab
+}
+
+pub fn say(tab: BrowserTab, treatments: Str, verdict: Str) {
+  for name in treatments.words() { tab.type("Verdict on {name}", verdict) }
 }
 
 // Gives the verdicts that are right for the calm reef.

@@ -1,8 +1,8 @@
 import json
 import test_tabs { BrowserTab, css, open_tab, wait }
 import ../player {
-  fill, open_ending, open_game, open_save, start_reef, store_save, stored_save, treat_reef,
-  wait_for_labs,
+  fill, open_ending, open_game, open_save, run_first_season, start_reef, store_save, stored_save,
+  treat_reef, wait_for_labs,
 }
 import ../rules/examples { finished_game, game_of, true_theory }
 import ../rules/plan { one_at_a_time, overlapping }
@@ -65,6 +65,22 @@ test "misleading results are shown as they point, and not as the truth is" {
   expect tab.has_text(css(".own"), "your results are misleading.")
   expect tab.texts(css(".own li:has(.wrong)"))
     == ["Snails Needs a partner Wrong", "Chill Helps alone Wrong"]
+}
+
+// The save is read before the yes, since the labs set to work as soon as the ending opens.
+test "once the labs have shown, the save differs only by the verdicts and recipe handed in" {
+  tab = open_game(Game(World(2718)))
+  _ = run_first_season(tab)
+  before = stored_save(tab)
+  treat_reef(tab, "")
+  wait_for_labs(tab)
+
+  no_verdicts = `"theory":{"roles":[null,null,null,null,null,null,null]}`
+  empty_boat = `"recipe":{"given":[false,false,false,false,false,false,false]}`
+  report = `,"report":{` + no_verdicts + "," + empty_boat + "}"
+  after = stored_save(tab) else panic("the game was saved")
+  expect after.contains(report) and after.replace(report, "") == before
+  expect after.ends_with(empty_boat + "}")
 }
 
 fn mentions_labs(tab: BrowserTab) -> Bool { tab.screen().contains("labs") }

@@ -2,7 +2,7 @@ import random
 import test_tabs { BrowserTab, css, open_tab }
 import ../player {
   fill, give, mix_in, name_all, open_calm_reef, open_notebook, open_planned, open_planned_after,
-  start_reef,
+  start_reef, treat_reef,
 }
 import ../rules/examples {
   Pattern, balanced, changed, draw_pattern, draw_patterns, every_tank, left_half, no_tank,
@@ -10,6 +10,7 @@ import ../rules/examples {
 }
 import ../rules/lab { Season }
 import ../rules/warnings_model { model_headlines }
+import ../rules/world { World }
 
 with test_tabs
 
@@ -188,6 +189,35 @@ test "no tank and every tank aren't called opposites in season 1, or once they'v
     "Shade isn't in any tank.",
     "Chill is in every tank.",
   ])
+}
+
+test "no tank against every tank keeps its place among the other warnings" {
+  past = changed(singly, [
+    (:shade, "xxxx xxxx ...."),
+    (:moonlight, ".... xxxx xxxx"),
+    (:current, left_half),
+    (:chill, right_half),
+  ])
+
+  plan = changed(past, [(:current, every_tank), (:chill, no_tank), (:plankton, "..x")])
+  expect_warnings(open_planned_after([past], plan, world: World(2718)), 1, [
+    "Snails and Plankton have identical assignments.",
+    "Shade and the bottom shelf are exact opposites.",
+    "Current and Chill are exact opposites.",
+    "Moonlight and the top shelf are exact opposites.",
+  ])
+}
+
+test "an identical season and an opposite one answer no warning, though the notebook pools them" {
+  same = changed(singly, [(:shade, left_half), (:chill, left_half)])
+  opposite = changed(same, [(:chill, right_half)])
+  tab = open_planned_after([same, opposite], opposite, world: World(2718))
+  expect headlines(tab) == ["Shade and Chill are exact opposites."]
+  tab.click("Notebook")
+  expect tab.is_visible("Which shelf is sunny?")
+    and not tab.screen().contains("can't be told apart")
+  treat_reef(tab, "")
+  expect not tab.texts(css(".lessons"))[0].contains("changed in step")
 }
 
 test "a season with a treatment in every tank doesn't answer one with it in none" {

@@ -1,5 +1,8 @@
 import test_tabs { css }
-import ../player { open_calm_reef, open_notebook, style_number, treat_reef }
+import ../player { open_calm_reef, open_game, open_notebook, say, style_number, treat_reef }
+import ../rules/examples { game_of }
+import ../rules/plan { overlapping }
+import ../rules/world { World }
 
 with test_tabs
 
@@ -67,4 +70,39 @@ test "the reef's corals are white until they're treated, and then take its color
   // A colony is within 4 of the reef's 51.
   life = style_number(tab, coral, "--life") else panic("the coral has no color")
   expect 47.0 <= 14.0 + 64.0 * life <= 55.0
+}
+
+test "a game that's ended early and partly right is summed up, marked and closed" {
+  tab = open_game(game_of(World(2718), [overlapping(0), overlapping(1)]))
+  tab.click("Reef")
+  say(tab, "Shade", "Does nothing")
+  say(tab, "Current Plankton", "Helps alone")
+  say(tab, "Snails", "Harms")
+  say(tab, "Minerals Chill", "Needs a partner")
+  tab.type("Sunny shelf", "Top shelf")
+  for name in ["Chill", "Current", "Minerals", "Plankton"] { tab.click("Load {name}") }
+  tab.click("Treat the reef")
+  expect tab.is_visible(
+    "The boat has Current, Plankton, Minerals, Chill. You still have 1 season to use. You've left 1 verdict open. This ends the game, and shows the answers."
+  )
+
+  tab.click("Yes, treat it")
+  expect tab.is_visible("The reef is 67% restored")
+  expect tab.is_visible("Its color went from 25 to 58. The best recipe gives 74.")
+  expect tab.is_visible("You got 5 of 8 verdicts right")
+  expect tab.texts(css(".guess")) == [
+    "Right",
+    "You said: Helps alone",
+    "Right",
+    "Right",
+    "Right",
+    "Right",
+    "Left open",
+    "You said: Top shelf",
+  ]
+
+  for screen in ["Tanks", "Notebook"] {
+    tab.click(screen)
+    expect tab.is_visible("Go to the reef") and not tab.is_visible("Plan season 3")
+  }
 }

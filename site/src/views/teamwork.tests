@@ -1,8 +1,8 @@
 import random
 import test_tabs { BrowserTab, css }
-import ../player { name_all, open_game, open_notebook, style_number }
+import ../player { name_all, open_game, open_notebook, say, style_number }
 import ../rules/examples { calm_world, game_of, plan_of }
-import ../rules/plan { overlapping, scattered }
+import ../rules/plan { one_at_a_time, overlapping, scattered }
 import ../rules/world { World }
 
 with test_tabs
@@ -119,7 +119,7 @@ test "the pair with the largest bonus is shown first, even if another is less th
 fn open_reef_74(seasons: Int) -> BrowserTab {
   tab = open_game(game_of(World(74), List.filled_by(seasons, season => overlapping(season))))
   tab.click("Notebook")
-  for helper in ["Current", "Chill"] { tab.type("Verdict on {helper}", "Helps alone") }
+  say(tab, "Current Chill", "Helps alone")
   tab.type("Verdict on Plankton", "Harms")
   tab.type("Sunny shelf", "Bottom shelf")
   tab
@@ -127,8 +127,8 @@ fn open_reef_74(seasons: Int) -> BrowserTab {
 
 test "with every verdict right, the pair's subtracted tile has its bonus, named or not" {
   tab = open_reef_74(1)
-  for partner in ["Snails", "Minerals"] { tab.type("Verdict on {partner}", "Needs a partner") }
-  for inert in ["Shade", "Moonlight"] { tab.type("Verdict on {inert}", "Does nothing") }
+  say(tab, "Snails Minerals", "Needs a partner")
+  say(tab, "Shade Moonlight", "Does nothing")
   tab.click("In pairs")
   expect tab.is_visible("Snails + Minerals: +45")
 
@@ -142,7 +142,7 @@ test "with every verdict right, the pair's subtracted tile has its bonus, named 
 
   named = tab.texts(css(".tile"))
   tab.click("One by one")
-  for partner in ["Snails", "Minerals"] { tab.type("Verdict on {partner}", "Not sure") }
+  say(tab, "Snails Minerals", "Not sure")
   tab.click("In pairs")
   expect named.size == 21 and tab.texts(css(".tile")) == named
 }
@@ -156,4 +156,51 @@ test "subtracting the clear effects puts the true pair in the lead" {
 
   bonuses = tab.texts(css(".tile")).filter_map(text => text.replace("−", "-").to_int()).sorted()
   expect bonuses.size == 21 and bonuses[19..] == [7, 22]
+}
+
+fn open_with_three_partners() -> BrowserTab {
+  tab = open_game(game_of(World(2718), [overlapping(0), overlapping(1)]))
+  tab.click("Notebook")
+  say(tab, "Plankton Moonlight", "Helps alone")
+  say(tab, "Snails", "Harms")
+  tab.type("Sunny shelf", "Bottom shelf")
+  say(tab, "Shade Minerals Chill", "Needs a partner")
+  tab.click("In pairs")
+  tab
+}
+
+test "three partners make no pair, so the close-up follows the leading tile" {
+  tab = open_with_three_partners()
+  expect tab.texts(css(".tally .over")) == ["Needs a partner 3 of 2"]
+  expect tab.texts(css(".miss b")) == ["11.9"]
+  expect tab.texts(css(".estimates li"))
+    == ["Snails −15", "Plankton +8", "Moonlight +12", "Bottom shelf +9"]
+  expect tab.texts(css(".closeup h3")) == ["Shade + Minerals"]
+  expect tab.is_visible("Shade + Minerals: +27") and tab.is_visible("Minerals + Chill: +10")
+
+  tab.click("Subtract my theory")
+  expect tab.is_visible("Snails + Minerals: +25") and tab.is_visible("Minerals + Chill: +25")
+  expect tab.texts(css(".closeup h3")) == ["Snails + Minerals"]
+}
+
+test "the close-up stays on a tile that was pressed, and its figures follow the switch" {
+  tab = open_with_three_partners()
+  tab.click("Subtract my theory")
+  tab.click("Shade + Current: −13")
+  expect tab.has_text(css(".closeup"), "both would give about 47. That makes their bonus −13.")
+  tab.click("Subtract my theory")
+  expect tab.texts(css(".closeup h3")) == ["Shade + Current"]
+  expect tab.has_text(css(".closeup"), "both would give about 51. That makes their bonus −16.")
+}
+
+test "any bonus leads a tile that has none, and if none has one the first pair is shown" {
+  // Chill and Moonlight share only C1, and apart they're on the sunny shelf.
+  (plan, tile) = each(
+    (plan_of(["", "", "", "", "", ".... x... x", ".... .x.. x"]), "Chill + Moonlight: −18"),
+    (one_at_a_time(), "Shade + Current: untested"),
+  )
+
+  tab = open_game(game_of(calm_world(), [plan]))
+  for press in ["Notebook", "In pairs"] { tab.click(press) }
+  expect tab.attribute(css(".tile[aria-pressed=true]"), "aria-label") == tile
 }
