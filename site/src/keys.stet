@@ -1,6 +1,6 @@
 // The keyboard's shortcuts, which all work on the tanks' screen.
 import widgets/shortcuts { Command }
-import ./rules/lab { Treatment }
+import ./rules/equipment { Treatment }
 import ./screens
 import ./session
 import ./views/fill

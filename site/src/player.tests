@@ -1,9 +1,9 @@
 // The steps that page tests share.
 import json
 import test_tabs { BrowserTab, becomes_true, css, open_blank_tab }
+import ./rules/equipment { Season, Treatment }
 import ./rules/examples { calm_world, finished_game, game_of, plan_of, three_plans }
 import ./rules/game { Game }
-import ./rules/lab { Season, Treatment }
 import ./rules/plan { Plan }
 import ./rules/theory { Theory }
 import ./rules/world { ReefNumber, World }

@@ -2,7 +2,7 @@
 import storage
 import extra/undo
 import widgets/toasts
-import ./rules/lab { Pair, Shelf, Tank, Treatment }
+import ./rules/equipment { Pair, Shelf, Tank, Treatment }
 import ./rules/plan { Plan }
 import ./rules/saved { Move, Outdated, Saved }
 import ./rules/world { ReefNumber, Role }

@@ -2,9 +2,9 @@
 import random
 import test_tabs { BrowserTab, css, open_tab }
 import ./player { fill, give, name_all, open_game, start_reef }
+import ./rules/equipment { tank_label }
 import ./rules/examples { game_of, three_plans }
 import ./rules/game { Game }
-import ./rules/lab { tank_label }
 import ./rules/world { World }
 
 with test_tabs

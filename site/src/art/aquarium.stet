@@ -1,5 +1,5 @@
 // One tank, with its coral and whatever treatments it has.
-import ../rules/lab { Mix, Treatment }
+import ../rules/equipment { Mix, Treatment }
 import ./coral { Coral }
 
 pub view Aquarium(seed: Int, mix: Mix, color: F64?, is_sunny: Bool) {

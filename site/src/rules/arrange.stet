@@ -1,6 +1,6 @@
 // The orders in which a season's tanks can be shown.
+import ./equipment { Treatment }
 import ./game { Trial }
-import ./lab { Treatment }
 
 pub type Order = shelf | color | treatment
 

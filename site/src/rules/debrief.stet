@@ -1,7 +1,7 @@
 // Compares the player's report with the truth, and finds what their design had to do with it.
+import ./equipment { Factor, Mix, Pair, Treatment, factors, shelf_of, treatment_count }
 import ./evidence { tangled_with }
 import ./game { Game, Trial }
-import ./lab { Factor, Mix, Pair, Treatment, factors, shelf_of, treatment_count }
 import ./plan { can_test }
 import ./theory { Theory }
 import ./world { World, sun_gain }

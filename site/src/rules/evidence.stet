@@ -1,6 +1,6 @@
 // The comparisons that the notebook makes. They see only results, and never the truth.
+import ./equipment { Factor, Pair, factors }
 import ./game { Trial }
-import ./lab { Factor, Pair, factors }
 
 // A number to plot for one trial: its color, or the part of it that a theory leaves unexplained.
 pub data Reading { trial: Trial, value: F64 }
@@ -29,12 +29,13 @@ pub fn Comparison.difference(self) -> F64? { (try mean(@having)) - (try mean(@la
 pub fn Comparison.margin(self) -> F64? {
   (having, lacking) = (F64(@having.size), F64(@lacking.size))
   if having + lacking < 3.0 { return none }
-  variance = ((try scatter(@having)) + (try scatter(@lacking))) / (having + lacking - 2.0)
+  squares = (try sum_of_squares(@having)) + (try sum_of_squares(@lacking))
+  variance = squares / (having + lacking - 2.0)
   2.0 * (variance * (1.0 / having + 1.0 / lacking)).sqrt()
 }
 
 // The sum of the squared distances from the mean.
-fn scatter(readings: [Reading]) -> F64? {
+fn sum_of_squares(readings: [Reading]) -> F64? {
   center = try mean(readings)
   readings.sum(reading => (reading.value - center).powi(2))
 }

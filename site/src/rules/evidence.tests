@@ -1,5 +1,5 @@
+import ./equipment { Mix, Treatment, pairs }
 import ./examples { calm_world, game_of, plan_of }
-import ./lab { Mix, Treatment, pairs }
 import ./plan { Plan, can_test, one_at_a_time }
 
 fn reading(treatments: [Treatment], value: F64) -> Reading {

@@ -1,7 +1,7 @@
 // Plans and reefs that several files' tests share.
 import random { Rng }
+import ./equipment { Mix, Pair, Treatment }
 import ./game { Game, Report }
-import ./lab { Mix, Pair, Treatment }
 import ./plan { Plan, one_at_a_time }
 import ./theory { Theory }
 import ./world { World }

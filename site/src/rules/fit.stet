@@ -1,7 +1,7 @@
 // Fits the player's theory to the results by least squares, to see how much it explains.
+import ./equipment { Factor, Pair, Treatment }
 import ./evidence { Reading }
 import ./game { Trial }
-import ./lab { Factor, Pair, Treatment }
 import ./theory { Theory }
 
 // A vector whose squared length is below this is rounding error.

@@ -1,9 +1,9 @@
 import random
+import ./equipment { Shelf, factors, pairs }
 import ./evidence { square }
 import ./examples {
   calm_world, draw_patterns, game_of, patterned_plan, plan_of, three_plans, true_theory,
 }
-import ./lab { Shelf, factors, pairs }
 import ./plan { Plan, one_at_a_time, scattered }
 import ./world { ReefNumber, Role, World }
 

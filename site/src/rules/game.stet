@@ -1,6 +1,6 @@
 // One game: the seasons that have been run on a reef, and the report that ends it.
 import json { Json }
-import ./lab { Factor, Mix, Season, Tank, season_count, tank_count }
+import ./equipment { Factor, Mix, Season, Tank, season_count, tank_count }
 import ./plan { Plan }
 import ./theory { Theory }
 import ./world { ReefNumber, World }

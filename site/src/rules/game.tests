@@ -1,5 +1,5 @@
+import ./equipment { Treatment }
 import ./examples { balanced, calm_world }
-import ./lab { Treatment }
 import ./plan { one_at_a_time }
 
 fn report_of(recipe: [Treatment]) -> Report { Report { theory: Theory {}, recipe: Mix.of(recipe) } }

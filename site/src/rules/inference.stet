@@ -1,5 +1,5 @@
 // How a lab reads its results: it tries every theory, and says what the closest ones agree on.
-import ./lab { Mix, Shelf, Tank, Treatment, pairs, shelf_of, tank_count }
+import ./equipment { Mix, Shelf, Tank, Treatment, pairs, shelf_of, tank_count }
 import ./plan { Plan }
 import ./theory { Theory }
 import ./world { Role, sun_gain, untreated_color }

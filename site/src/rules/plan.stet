@@ -1,6 +1,6 @@
 // One season's plan, and some quick ways to fill one in.
 import random { Rng }
-import ./lab {
+import ./equipment {
   Factor, Mix, Pair, Season, Shelf, Tank, Treatment, tank_count, tank_label, tanks_per_shelf,
   treatment_count,
 }

@@ -1,6 +1,6 @@
 import random
+import ./equipment { pairs }
 import ./examples { balanced, plan_of }
-import ./lab { pairs }
 
 test "toggling changes one treatment in one tank" (before: Plan, tank: Tank, treatment: Treatment) {
   var after = before

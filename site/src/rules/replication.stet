@@ -1,7 +1,7 @@
 // A hundred other labs repeat a finished game, to tell its design from its luck.
+import ./equipment { season_count, tank_count }
 import ./game { Game }
 import ./inference { Forecast, all_forecasts, conclude }
-import ./lab { season_count, tank_count }
 import ./plan { Plan, one_at_a_time, overlapping }
 import ./theory { Theory }
 import ./verdicts { Grade, Outcome, Question, grade, outcome }

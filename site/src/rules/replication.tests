@@ -1,5 +1,5 @@
+import ./equipment { Season, Treatment }
 import ./examples { Pattern, finished_game, game_of, patterned_plan, three_plans }
-import ./lab { Season, Treatment }
 import ./verdicts { questions }
 import ./world { ReefNumber }
 

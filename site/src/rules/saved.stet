@@ -1,7 +1,7 @@
 // What's kept in the browser, and every move that can change it short of starting a new reef.
 import json { Json }
+import ./equipment { Mix, Pair, Shelf, Treatment }
 import ./game { Game, Report, continues, recipe_limit }
-import ./lab { Mix, Pair, Shelf, Treatment }
 import ./plan { Plan }
 import ./theory { Theory }
 import ./world { ReefNumber, Role, World }

@@ -1,5 +1,5 @@
 // What the player believes so far.
-import ./lab { Pair, Shelf, Treatment, treatment_count }
+import ./equipment { Pair, Shelf, Treatment, treatment_count }
 import ./world { Role }
 
 pub data Theory { roles: [Role?; treatment_count] = [none; treatment_count], sunny: Shelf? = none }

@@ -1,6 +1,6 @@
 // Marks a theory's eight verdicts against the truth, whether it's a lab's or the player's.
 import ./debrief { right_verdicts }
-import ./lab { Treatment }
+import ./equipment { Treatment }
 import ./theory { Theory }
 import ./world { World }
 

@@ -1,5 +1,5 @@
 // The planner's checks, which find the questions that a plan couldn't answer.
-import ./lab { Factor, Treatment, factors, tank_count }
+import ./equipment { Factor, Treatment, factors, tank_count }
 import ./plan { Plan }
 
 pub type Warning =

@@ -1,8 +1,8 @@
 // A plain model of the planner's warnings, and the tests that compare the rules with it.
 // views/planner.tests compares the page with it too.
 import ../views/wording { headline }
+import ./equipment { Treatment }
 import ./examples { Pattern, patterned_plan }
-import ./lab { Treatment }
 import ./warnings { unanswered_warnings, warnings }
 
 const names: [Str; 10] = [

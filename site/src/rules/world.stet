@@ -1,6 +1,6 @@
 // The truth about one reef, which the player is trying to discover.
 import random { Rng }
-import ./lab { Mix, Pair, Season, Shelf, Tank, Treatment, season_count, shelf_of, tank_count }
+import ./equipment { Mix, Pair, Season, Shelf, Tank, Treatment, season_count, shelf_of, tank_count }
 
 // Color runs from 0, for bone white, to 100. The sizes here are chosen so that no result can reach
 // past either end, since clipping one would make the effects seem not to add up.

@@ -1,7 +1,7 @@
 import codec
 import sha256
+import ./equipment { pairs }
 import ./examples { calm_world }
-import ./lab { pairs }
 
 test "effects add up, and the pair counts only when both are there" {
   world = calm_world()

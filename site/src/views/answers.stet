@@ -1,8 +1,8 @@
 // What was really going on, shown once the reef has been treated.
 import icons { Icon }
 import ../rules/debrief { Lesson, lessons, right_verdicts, verdict_count }
+import ../rules/equipment { Mix, Treatment }
 import ../rules/game { Game }
-import ../rules/lab { Mix, Treatment }
 import ../rules/theory { Theory }
 import ../rules/verdicts { Grade, grade }
 import ../rules/world { World, sun_gain }

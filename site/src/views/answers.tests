@@ -3,11 +3,11 @@ import test_tabs { BrowserTab, css }
 import ../player {
   fill, name_all, open_calm_reef, open_ending, open_game, open_notebook, treat_reef, wait_for_labs,
 }
+import ../rules/equipment { Pair }
 import ../rules/examples {
   Pattern, balanced, calm_world, changed, draw_patterns, finished_game, game_of, left_half,
   patterned_plan, plan_of, right_half,
 }
-import ../rules/lab { Pair }
 import ../rules/plan { Plan, one_at_a_time, overlapping }
 
 with test_tabs

@@ -2,7 +2,7 @@
 import icons { Icon }
 import random
 import widgets/menus { Menu, MenuItem }
-import ../rules/lab { Treatment }
+import ../rules/equipment { Treatment }
 import ../rules/plan { Plan, one_at_a_time, scattered }
 import ../session
 

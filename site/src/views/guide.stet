@@ -1,8 +1,8 @@
 // The words that tell the player what to do.
 import widgets/dialog
 import widgets/shortcuts
+import ../rules/equipment { Season }
 import ../rules/game { recipe_limit }
-import ../rules/lab { Season }
 import ../rules/world { untreated_color }
 
 pub type Stage = planning(Season) | results | untreated | hindsight

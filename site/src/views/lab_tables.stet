@@ -1,7 +1,7 @@
 // The labs' figures verdict by verdict, and season by season beside two other designs.
 import fields
 import extra/data_table
-import ../rules/lab { Season, Treatment, season_count, tank_label }
+import ../rules/equipment { Season, Treatment, season_count, tank_label }
 import ../rules/plan { overlapping }
 import ../rules/replication { Replication }
 import ../rules/verdicts { questions }

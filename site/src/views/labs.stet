@@ -24,13 +24,13 @@ pub view Labs(game: Game, said: Theory) {
   }
 
   if @found is some(found) {
-    <Findings found={found} said={said}/>
+    <LabsPanel found={found} said={said}/>
   } else {
     <p class="panel hint" role="status">"A hundred labs are repeating your seasons…"</p>
   }
 }
 
-view Findings(found: Replication, said: Theory) {
+view LabsPanel(found: Replication, said: Theory) {
   <section class="panel labs">
     <hgroup>
       <h2>{found.appraisal().heading}</h2>

@@ -4,9 +4,9 @@ import fields
 import icons { Icon }
 import extra/data_table
 import ../art/coral { vividness }
+import ../rules/equipment { Mix, Treatment, season_count, shelf_of, tank_count, tank_label }
 import ../rules/evidence { Reading }
 import ../rules/game { Trial }
-import ../rules/lab { Mix, Treatment, season_count, shelf_of, tank_count, tank_label }
 import ./marks { MixMarks, describe_mix }
 import ./wording { signed }
 

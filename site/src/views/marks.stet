@@ -1,6 +1,6 @@
 // The small signs by which treatments are known all over the page.
 import icons { Icon }
-import ../rules/lab { Mix, Treatment }
+import ../rules/equipment { Mix, Treatment }
 
 pub table icon_of(treatment: Treatment) -> icons.Drawing {
   :shade     => icons.umbrella

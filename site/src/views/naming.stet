@@ -1,5 +1,5 @@
 // The controls with which the player states a theory.
-import ../rules/lab { Shelf, Treatment }
+import ../rules/equipment { Shelf, Treatment }
 import ../rules/world { Role }
 import ../session
 

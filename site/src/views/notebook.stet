@@ -29,7 +29,7 @@ pub view NotebookScreen() {
     </div>
   } else {
     <div class="notebook">
-      <Findings/>
+      <Sections/>
       <aside class="panel">
         <h2>"Your theory"</h2>
         <Tally/>
@@ -40,7 +40,7 @@ pub view NotebookScreen() {
   }
 }
 
-view Findings() {
+view Sections() {
   var section = Section.singles
   var shows_leftovers = false
 

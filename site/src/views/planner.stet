@@ -1,7 +1,7 @@
 // What the planner has to say about a plan, before a season is spent on it.
 import icons { Icon }
 import math
-import ../rules/lab { Treatment, pairs, treatment_count }
+import ../rules/equipment { Treatment, pairs, treatment_count }
 import ../rules/plan { Plan, can_test }
 import ../rules/warnings { unanswered_warnings, warnings }
 import ./marks { icon_of }

@@ -4,11 +4,11 @@ import ../player {
   fill, give, mix_in, name_all, open_calm_reef, open_notebook, open_planned, open_planned_after,
   start_reef, treat_reef,
 }
+import ../rules/equipment { Season }
 import ../rules/examples {
   Pattern, balanced, changed, draw_pattern, draw_patterns, every_tank, left_half, no_tank,
   patterned_plan, plan_of, right_half, singly,
 }
-import ../rules/lab { Season }
 import ../rules/warnings_model { model_headlines }
 import ../rules/world { World }
 

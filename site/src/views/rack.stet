@@ -1,7 +1,9 @@
 // The twelve tanks on their shelves.
 import ../art/aquarium { Aquarium }
+import ../rules/equipment {
+  Shelf, Tank, Treatment, shelf_of, tank_count, tank_label, tanks_per_shelf,
+}
 import ../rules/game { Trial }
-import ../rules/lab { Shelf, Tank, Treatment, shelf_of, tank_count, tank_label, tanks_per_shelf }
 import ../rules/plan { Plan }
 import ./marks { MixMarks, describe_mix }
 

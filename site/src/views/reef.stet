@@ -3,8 +3,8 @@ import icons { Icon }
 import widgets/dialog
 import ../art/seascape { Seascape }
 import ../rules/debrief { percent_restored }
+import ../rules/equipment { Treatment, season_count }
 import ../rules/game { recipe_limit }
-import ../rules/lab { Treatment, season_count }
 import ../rules/saved { Saved }
 import ../rules/world { untreated_color }
 import ../session
@@ -84,7 +84,7 @@ pub view ReefScreen(on.play_again) {
       </Answers>
       <Labs key={session.game} game={session.game} said={session.theory}/>
     } else {
-      <Loading/>
+      <BoatForm/>
     }
   </div>
 }
@@ -98,7 +98,7 @@ fn headline(percent: Int) -> Text {
   }
 }
 
-view Loading() {
+view BoatForm() {
   live room = recipe_limit - session.recipe.size()
   live has_results = not session.trials.is_empty()
 

@@ -1,7 +1,7 @@
 // For each treatment and shelf, a plot of the tanks that had it against those that didn't.
 import icons { Icon }
+import ../rules/equipment { Factor, Shelf, Treatment, tank_label }
 import ../rules/evidence { Comparison, Reading, compare, mean, tangled_with }
-import ../rules/lab { Factor, Shelf, Treatment, tank_label }
 import ./marks { Mark }
 import ./naming { RolePicker, SunnyPicker }
 import ./wording { factor_name, join_with_and, signed, whole }
@@ -36,14 +36,14 @@ pub view Strips(readings: List<Reading>, axis: Axis) {
     for treatment in Treatment.all {
       <div class="strip {treatment.name}" id="strip-{treatment.name}">
         <b class="name"><Mark treatment={treatment}/>{treatment.label}</b>
-        <Findings readings={readings} factor={:treatment(treatment)} axis={axis}/>
+        <WithAndWithout readings={readings} factor={:treatment(treatment)} axis={axis}/>
         <div class="verdict"><RolePicker treatment={treatment}/></div>
       </div>
     }
     for shelf in Shelf.all {
       <div class="strip shelf" id="strip-{shelf.name}">
         <b class="name"><span class="mark"><Icon name={icons.rows_3}/></span>{shelf.label}</b>
-        <Findings readings={readings} factor={:shelf(shelf)} axis={axis}/>
+        <WithAndWithout readings={readings} factor={:shelf(shelf)} axis={axis}/>
       </div>
     }
     // Beside any one shelf, the picker would look like a verdict on that shelf.
@@ -54,7 +54,7 @@ pub view Strips(readings: List<Reading>, axis: Axis) {
   </div>
 }
 
-view Findings(readings: List<Reading>, factor: Factor, axis: Axis) {
+view WithAndWithout(readings: List<Reading>, factor: Factor, axis: Axis) {
   live comparison = compare(readings, factor)
   live tangled = tangled_with(readings.map(reading => reading.trial), factor)
 

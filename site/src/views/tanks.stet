@@ -2,8 +2,8 @@
 import icons { Icon }
 import widgets/dialog
 import ../rules/arrange { Order, arrange }
+import ../rules/equipment { Season, Treatment, season_count, tank_count }
 import ../rules/evidence { colors, compare }
-import ../rules/lab { Season, Treatment, season_count, tank_count }
 import ../rules/saved { Saved }
 import ../rules/warnings { unanswered_warnings }
 import ../screens
@@ -83,7 +83,7 @@ pub view TanksScreen() {
       />
     </section>
     <aside class="panel" tabindex="-1">
-      if @is_planning { <Planner/> } else { <Outcome/> }
+      if @is_planning { <Planner/> } else { <SeasonSummary/> }
     </aside>
   </div>
 }
@@ -146,7 +146,7 @@ view Planner() {
   </button>
 }
 
-view Outcome() {
+view SeasonSummary() {
   live comparison = compare(colors(@results), :treatment(@held))
 
   <h2>"Season {@season + 1} is in"</h2>

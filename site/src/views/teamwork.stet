@@ -1,9 +1,9 @@
 // Looks for the two treatments that only work together.
 import ../art/coral { Coral }
+import ../rules/equipment { Pair, Treatment, pairs }
 import ../rules/evidence { Reading, Square, colors, mean, square }
 import ../rules/fit { evened_out }
 import ../rules/game { Trial }
-import ../rules/lab { Pair, Treatment, pairs }
 import ../rules/theory { Theory }
 import ../session
 import ./marks { Mark }

@@ -1,5 +1,5 @@
 // Turns what the rules find into sentences.
-import ../rules/lab { Factor }
+import ../rules/equipment { Factor }
 import ../rules/plan { Plan }
 import ../rules/warnings { Warning, were_separated }
 

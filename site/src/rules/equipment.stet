@@ -1,4 +1,4 @@
-// What the lab has: seven treatments, and twelve tanks on three shelves.
+// What the player has to work with: seven treatments, and twelve tanks on three shelves.
 
 pub const treatment_count = 7
 pub const tanks_per_shelf = 4
