@@ -6,7 +6,7 @@ import widgets/toasts
 import widgets/tooltips
 import ./art/coral { Gradients }
 import ./keys
-import ./rules/warnings { unanswered_warnings }
+import ./rules/shown_warnings { shown_warnings }
 import ./screens { Screen }
 import ./session
 import ./views/guide { HelpDialog }
@@ -20,10 +20,10 @@ import ./views/tanks { TanksScreen }
 claim never uses Storage.set except [session.play, session.start_over]
 claim never uses session.start_over except [NewReefDialog]
 
-// A plan that has a warning which no earlier season has answered is run only if the player insists.
+// A plan for which the planner shows a warning is run only if the player insists.
 claim before session.play(move) {
   if move is :run_season(seen) {
-    unanswered_warnings(seen.draft, seen.game.plans).is_empty() or dialog.confirm returned true
+    shown_warnings(seen.draft, seen.game.plans).is_empty() or dialog.confirm returned true
   }
 }
 

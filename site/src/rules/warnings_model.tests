@@ -3,7 +3,8 @@
 import ../views/wording { headline }
 import ./equipment { Treatment }
 import ./examples { Pattern, patterned_plan }
-import ./warnings { unanswered_warnings, warnings }
+import ./shown_warnings { shown_warnings }
+import ./warnings { all_warnings }
 
 const names: [Str; 10] = [
   "Shade", "Current", "Snails", "Plankton", "Minerals", "Chill", "Moonlight",
@@ -59,7 +60,9 @@ test "the planner's list is just what a plain model says" (
   second: [Pattern; 7],
 ) {
   plan = patterned_plan(patterns)
-  expect warnings(plan).map(headline) == model_headlines(patterns, [])
+
+  // The planner chooses between its two green notes by this.
+  expect all_warnings(plan).is_empty() == model_headlines(patterns, []).is_empty()
 
   // Seasons that are drawn afresh answer most warnings, so a repeat of this plan is tried too.
   histories: List<List<[Pattern; 7]>> = [
@@ -70,7 +73,7 @@ test "the planner's list is just what a plain model says" (
     [patterns, first],
   ]
   for earlier in histories {
-    expect unanswered_warnings(plan, earlier.map(season => patterned_plan(season))).map(headline)
+    expect shown_warnings(plan, earlier.map(season => patterned_plan(season))).map(headline)
       == model_headlines(patterns, earlier)
   }
 }
@@ -87,7 +90,7 @@ test "the list is what the model says when one treatment is in no tank and anoth
   (now[Int(absent)], now[Int(constant)]) = (:nowhere, :everywhere)
   for before in [history, (history.0, history.0), (:left, :right)] {
     (then[Int(absent)], then[Int(constant)]) = before
-    expect unanswered_warnings(patterned_plan(now), [patterned_plan(then)]).map(headline)
+    expect shown_warnings(patterned_plan(now), [patterned_plan(then)]).map(headline)
       == model_headlines(now, [then])
   }
 }

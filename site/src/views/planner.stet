@@ -3,12 +3,13 @@ import icons { Icon }
 import math
 import ../rules/equipment { Treatment, pairs, treatment_count }
 import ../rules/plan { Plan, can_test }
-import ../rules/warnings { unanswered_warnings, warnings }
+import ../rules/shown_warnings { shown_warnings }
+import ../rules/warnings { all_warnings }
 import ./marks { icon_of }
 import ./wording { headline, reason }
 
 pub view Warnings(plan: Plan, earlier: List<Plan>) {
-  live found = unanswered_warnings(plan, earlier)
+  live found = shown_warnings(plan, earlier)
 
   <div class="warnings" role="status">
     for index, warning in @found key index {
@@ -22,7 +23,7 @@ pub view Warnings(plan: Plan, earlier: List<Plan>) {
         <Icon name={icons.circle_check}/>
         <p>
           <b>"No warnings."</b>
-          if warnings(plan).is_empty() {
+          if all_warnings(plan).is_empty() {
             " Each treatment has a pattern of its own."
           } else {
             " Earlier seasons answer what this one can't."

@@ -141,7 +141,7 @@ test "no tank and every tank stay answered after a reload, and in a second tab" 
 
 test "opposites that season 1 separated aren't warned of" {
   plan = changed(singly, [(:shade, "xxxx xxxx"), (:minerals, left_half), (:chill, right_half)])
-  expect warnings(plan).map(headline) == [
+  expect shown_warnings(plan, []).map(headline) == [
     "Shade and the bottom shelf are exact opposites.",
     "Minerals and Chill are exact opposites.",
   ]

@@ -5,7 +5,7 @@ import ../rules/arrange { Order, arrange }
 import ../rules/equipment { Season, Treatment, season_count, tank_count }
 import ../rules/evidence { colors, compare }
 import ../rules/saved { Saved }
-import ../rules/warnings { unanswered_warnings }
+import ../rules/shown_warnings { shown_warnings }
 import ../screens
 import ../session
 import ./fill { FillTools }
@@ -49,7 +49,7 @@ pub fn show_season(season: Season) {
 action run_season(season: Season, seen: Saved) {
   skip if running
 
-  headlines = unanswered_warnings(seen.draft, seen.game.plans).map(headline)
+  headlines = shown_warnings(seen.draft, seen.game.plans).map(headline)
   if not headlines.is_empty() {
     title = "Run season {season + 1} despite {headlines.size.with_noun("warning", "warnings")}?"
     detail = "{headlines.join(" ")} A season can't be run again."

@@ -1,7 +1,8 @@
 // Turns what the rules find into sentences.
 import ../rules/equipment { Factor }
 import ../rules/plan { Plan }
-import ../rules/warnings { Warning, were_separated }
+import ../rules/shown_warnings { were_separated }
+import ../rules/warnings { Warning }
 
 pub fn join_with_and(names: [Text]) -> Text {
   last = names.last() else return ""
