@@ -1,26 +1,12 @@
-// Compares the player's report with the truth, and finds what their design had to do with it.
-import ./equipment { Factor, Mix, Pair, Treatment, factors, shelf_of, treatment_count }
+// Measures the player's recipe against the best, and finds what their design showed and hid.
+import ./equipment { Factor, Mix, Pair, Treatment, factors, shelf_of }
 import ./evidence { tangled_with }
 import ./game { Game, Trial }
 import ./plan { can_test }
-import ./theory { Theory }
 import ./world { World, sun_gain }
-
-// There's a verdict for each treatment, and one for the sunny shelf.
-pub const verdict_count = treatment_count + 1
 
 // A smaller distortion than this is lost in the natural variation.
 const noticeable = 3.0
-
-pub fn right_verdicts(world: World, theory: Theory) -> Int {
-  // Full marks go to the true theory, and to no other.
-  spec has_every_role = every each: Treatment { theory.role_of(each) == world.role_of(each) }
-  claim 0 <= result <= verdict_count
-  claim (result == verdict_count) == (has_every_role and theory.sunny == world.sunny)
-
-  roles = Treatment.all.count(treatment => theory.role_of(treatment) == world.role_of(treatment))
-  roles + (if theory.sunny == world.sunny { 1 } else { 0 })
-}
 
 // The share of the best recipe's gain that this one gets. It's negative if the recipe does harm.
 pub fn percent_restored(world: World, recipe: Mix) -> Int {

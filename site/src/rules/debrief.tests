@@ -1,34 +1,9 @@
 import random
-import ./examples { calm_world, game_of, plan_of, true_theory }
+import ./examples { calm_world, game_of, plan_of }
 import ./plan { Plan, one_at_a_time, scattered }
-import ./world { ReefNumber, Role }
 
 fn lessons_from(plans: [Plan]) -> List<Lesson> {
   lessons(calm_world(), game_of(calm_world(), plans))
-}
-
-test "a verdict counts only if it's given and right" {
-  var theory = true_theory(calm_world())
-  expect right_verdicts(calm_world(), theory) == 8
-  theory.name(:shade, :helps)
-  theory.sunny = :top
-  expect right_verdicts(calm_world(), theory) == 6
-  expect right_verdicts(calm_world(), Theory {}) == 0
-}
-
-test "each verdict that's put right earns one mark" (number: ReefNumber, seed: u32) {
-  truth = true_theory(World(number))
-  var theory = Theory {}, order = List.filled_by(8, at => at), rng = random.new(seed)
-  for treatment in Treatment.all {
-    wrong = Role.all.filter(role => truth.role_of(treatment) != role)
-    theory.name(treatment, wrong.get(rng.below(4)))
-  }
-
-  rng.shuffle(edit order)
-  for marks, at in order {
-    expect right_verdicts(World(number), theory) == marks
-    if at == 7 { theory.sunny = truth.sunny } else { theory.roles[at] = truth.roles[at] }
-  }
 }
 
 test "a recipe is measured against the best, which gains 48" {

@@ -25,10 +25,6 @@ pub fn Theory.name_pair(edit self, pair: Pair) {
   @name(pair.second, :partner)
 }
 
-pub fn Theory.open_questions(self) -> Int {
-  @roles.count(role => role is none) + (if @sunny is none { 1 } else { 0 })
-}
-
 test "a pair takes exactly two partners, and a new pair replaces the old" {
   var theory = Theory {}
   theory.name(:chill, :partner)
@@ -40,5 +36,5 @@ test "a pair takes exactly two partners, and a new pair replaces the old" {
 
   theory.name_pair(Pair { first: :current, second: :snails })
   expect theory.named(:partner) == [:current, :snails]
-  expect theory.open_questions() == 6
+  expect theory.role_of(:shade) is none and theory.role_of(:chill) is none
 }

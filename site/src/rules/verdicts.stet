@@ -1,8 +1,7 @@
 // Marks a theory's eight verdicts against the truth, whether it's a lab's or the player's.
-import ./debrief { right_verdicts }
-import ./equipment { Treatment }
+import ./equipment { Shelf, Treatment }
 import ./theory { Theory }
-import ./world { World }
+import ./world { Role, World }
 
 // What a verdict is about.
 pub type Question = role(Treatment) | sunny
@@ -11,6 +10,35 @@ pub const questions: List<Question> =
   Treatment.all.map(treatment => Question.role(treatment)) + [Question.sunny]
 
 claim every question: Question { questions.count(listed => listed == question) == 1 }
+
+// An answer to a question.
+pub type Verdict = role(Role) | sunny(Shelf)
+
+pub fn Verdict.label(self) -> Str {
+  match self {
+    :role(role) => role.label
+    :sunny(shelf) => shelf.label
+  }
+}
+
+// This is none if the theory leaves the question open.
+pub fn given_verdict(theory: Theory, question: Question) -> Verdict? {
+  match question {
+    :role(treatment) => Verdict.role(try theory.role_of(treatment))
+    :sunny => Verdict.sunny(try theory.sunny)
+  }
+}
+
+pub fn true_verdict(world: World, question: Question) -> Verdict {
+  match question {
+    :role(treatment) => :role(world.role_of(treatment))
+    :sunny => :sunny(world.sunny)
+  }
+}
+
+pub fn open_verdicts(theory: Theory) -> Int {
+  questions.count(question => given_verdict(theory, question) is none)
+}
 
 pub table Grade | label: Str {
   right         | "Right"
@@ -32,17 +60,17 @@ pub fn grade(world: World, theory: Theory, question: Question) -> Grade {
     }
   }
 
-  match question {
-    :role(treatment) => mark(theory.role_of(treatment), world.role_of(treatment))
-    :sunny => mark(theory.sunny, world.sunny)
-  }
+  verdict = given_verdict(theory, question) else return :open
+  if verdict == true_verdict(world, question) { :right } else { :wrong }
 }
 
-fn mark<T: Equal>(said: T?, truth: T) -> Grade {
-  match said {
-    none => :open
-    some(answer) => if answer == truth { :right } else { :wrong }
-  }
+pub fn right_verdicts(world: World, theory: Theory) -> Int {
+  // Full marks go to the true theory, and to no other.
+  spec has_every_role = every each: Treatment { theory.role_of(each) == world.role_of(each) }
+  claim 0 <= result <= 8
+  claim (result == 8) == (has_every_role and theory.sunny == world.sunny)
+
+  questions.count(question => grade(world, theory, question) == :right)
 }
 
 pub fn outcome(world: World, theory: Theory) -> Outcome {

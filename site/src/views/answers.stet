@@ -1,13 +1,13 @@
 // What was really going on, shown once the reef has been treated.
 import icons { Icon }
-import ../rules/debrief { Lesson, lessons, right_verdicts, verdict_count }
-import ../rules/equipment { Mix, Treatment }
+import ../rules/debrief { Lesson, lessons }
+import ../rules/equipment { Mix }
 import ../rules/game { Game }
 import ../rules/theory { Theory }
-import ../rules/verdicts { Grade, grade }
+import ../rules/verdicts { Question, given_verdict, grade, questions, right_verdicts, true_verdict }
 import ../rules/world { World, sun_gain }
 import ./conclusion { icon_for }
-import ./marks { Mark }
+import ./question_labels { QuestionLabel, tint_of }
 import ./wording { factor_name, join_with_and, signed, whole }
 
 pub view Answers(world: World, game: Game, theory: Theory, children: view()) {
@@ -15,30 +15,16 @@ pub view Answers(world: World, game: Game, theory: Theory, children: view()) {
 
   <section class="panel answers">
     <header>
-      <h2>"You got {right_verdicts(world, theory)} of {verdict_count} verdicts right"</h2>
+      <h2>"You got {right_verdicts(world, theory)} of {questions.size} verdicts right"</h2>
       children()
     </header>
     <ul class="cards">
-      for treatment in Treatment.all {
-        <li class={treatment.name}>
-          <b><Mark treatment={treatment}/>{treatment.label}</b>
-          <Truth
-            answer={world.role_of(treatment).label}
-            size={true_size(world, treatment)}
-            guess={theory.role_of(treatment)?.label}
-            given={grade(world, theory, :role(treatment))}
-          />
+      for question in questions key question {
+        <li class={tint_of(question)}>
+          <QuestionLabel question={question}/>
+          <Truth world={world} theory={theory} question={question}/>
         </li>
       }
-      <li class="sun">
-        <b><span class="mark"><Icon name={icons.sun}/></span>"Sunny shelf"</b>
-        <Truth
-          answer={world.sunny.label}
-          size="+{sun_gain}"
-          guess={theory.sunny?.label}
-          given={grade(world, theory, :sunny)}
-        />
-      </li>
     </ul>
     <h3>"What your design did"</h3>
     <ul class="lessons">
@@ -58,18 +44,23 @@ pub view Answers(world: World, game: Game, theory: Theory, children: view()) {
   </section>
 }
 
-view Truth(answer: Str, size: Str, guess: Str?, given: Grade) {
-  <p class="truth">{answer} " " <strong>{size}</strong></p>
+view Truth(world: World, theory: Theory, question: Question) {
+  given = grade(world, theory, question)
+
+  <p class="truth">
+    {true_verdict(world, question).label()} " " <strong>{true_size(world, question)}</strong>
+  </p>
   <p class="guess" class.right={given == :right}>
     <Icon name={icon_for(given)}/>
-    match guess {
+    match given_verdict(theory, question) {
       none => "Left open"
-      some(said) => if given == :right { "Right" } else { "You said: {said}" }
+      some(said) => if given == :right { "Right" } else { "You said: {said.label()}" }
     }
   </p>
 }
 
-fn true_size(world: World, treatment: Treatment) -> Text {
+fn true_size(world: World, question: Question) -> Text {
+  :role(treatment) = question else return "+{sun_gain}"
   if world.role_of(treatment) != :partner { return signed(F64(world.effect(Mix.of([treatment])))) }
   other = if treatment == world.pair.first { world.pair.second } else { world.pair.first }
   "+{world.pair_gain} with {other.label}"

@@ -5,7 +5,7 @@ import ../rules/equipment { Season, Treatment, season_count, tank_label }
 import ../rules/plan { overlapping }
 import ../rules/replication { Replication }
 import ../rules/verdicts { questions }
-import ./conclusion { QuestionLabel, question_name }
+import ./question_labels { QuestionLabel, question_name }
 
 data VerdictRow { name: Text, at: Int, right: Int, open: Int, wrong: Int }
 VerdictRow is fields.Fields

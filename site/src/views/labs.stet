@@ -6,9 +6,10 @@ import ../rules/replication { Replication, replicate, sound_count }
 import ../rules/theory { Theory }
 import ../rules/verdicts { Outcome, outcome, overlooked }
 import ../rules/world { sun_gain, untreated_color }
-import ./conclusion { Conclusion, question_name }
+import ./conclusion { Conclusion }
 import ./lab_grid { LabGrid }
 import ./lab_tables { OverlappingPlans, SeasonTable, VerdictTable }
+import ./question_labels { question_name }
 import ./wording { join_with_and }
 
 // `said` has the verdicts that the player handed in. Give this view the game as its key, so that it

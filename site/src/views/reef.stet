@@ -3,15 +3,17 @@ import icons { Icon }
 import widgets/dialog
 import ../art/seascape { Seascape }
 import ../rules/debrief { percent_restored }
-import ../rules/equipment { Treatment, season_count }
+import ../rules/equipment { season_count }
 import ../rules/game { recipe_limit }
 import ../rules/saved { Saved }
+import ../rules/verdicts { open_verdicts, questions }
 import ../rules/world { untreated_color }
 import ../session
 import ./answers { Answers }
 import ./labs { Labs }
-import ./marks { Mark, describe_mix, icon_of }
+import ./marks { describe_mix, icon_of }
 import ./naming { RolePicker, SunnyPicker }
+import ./question_labels { QuestionLabel, tint_of }
 import ./tanks
 
 live answers = session.game.answers()
@@ -44,7 +46,7 @@ fn last_words(seen: Saved) -> Text {
     text.add(" You still have {seasons_left.with_noun("season", "seasons")} to use.")
   }
 
-  open = seen.theory.open_questions()
+  open = open_verdicts(seen.theory)
   if open > 0 {
     text.add(" You've left {open.with_noun("verdict", "verdicts")} open.")
   }
@@ -121,27 +123,28 @@ view BoatForm() {
       </button>
     </header>
     <ul class="cards">
-      for treatment in Treatment.all {
-        is_loaded = session.recipe.has(treatment)
-        <li class={treatment.name} class.loaded={is_loaded}>
-          <b><Mark treatment={treatment}/>{treatment.label}</b>
-          <RolePicker treatment={treatment}/>
-          <label>
-            <input
-              type="checkbox"
-              aria-label="Load {treatment.label}"
-              checked={is_loaded}
-              disabled={@room == 0 and not is_loaded}
-              on.change={session.load(treatment, checked)}
-            />
-            "Load"
-          </label>
+      for question in questions key question {
+        is_loaded = question is :role(treatment) and session.recipe.has(treatment)
+        <li class={tint_of(question)} class.loaded={is_loaded}>
+          <QuestionLabel question={question}/>
+          match question {
+            :role(treatment) => {
+              <RolePicker treatment={treatment}/>
+              <label>
+                <input
+                  type="checkbox"
+                  aria-label="Load {treatment.label}"
+                  checked={is_loaded}
+                  disabled={@room == 0 and not is_loaded}
+                  on.change={session.load(treatment, checked)}
+                />
+                "Load"
+              </label>
+            }
+            :sunny => <SunnyPicker/>
+          }
         </li>
       }
-      <li class="sun">
-        <b><span class="mark"><Icon name={icons.sun}/></span>"Sunny shelf"</b>
-        <SunnyPicker/>
-      </li>
     </ul>
   </section>
 }

@@ -22,6 +22,21 @@ test "the boat holds four treatments" {
   expect tab.is_visible("There's room for 1 more treatment.") and not tab.is_disabled("Load Chill")
 }
 
+test "the boat's form and the answers have the same eight cards, each in its own color" {
+  tab = open_notebook()
+  for press in ["Reef", "Load Chill"] { tab.click(press) }
+  expect tab.texts(css(".loaded > b")) == ["Chill"]
+  if each(false, true) { treat_reef(tab, "") }
+
+  names: List<Text> = ["Shade", "Current", "Snails", "Plankton", "Minerals", "Chill", "Moonlight"]
+  expect tab.texts(css(".panel > .cards b")) == names + ["Sunny shelf"]
+  for name in names {
+    expect tab.texts(css("li.{name.lower_ascii()} > b")) == [name]
+  }
+
+  expect tab.texts(css("li.sun > b")) == ["Sunny shelf"]
+}
+
 test "the reef gets the recipe's true effect" {
   (recipe, title, score, fish) = each(
     ("Shade Current Snails Chill", "The reef is fully restored", 73, 22),
