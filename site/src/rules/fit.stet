@@ -95,27 +95,34 @@ fn dot(a: [F64], b: [F64]) -> F64 {
   total
 }
 
-// The colors with the named helpers, harmers and shelf taken off, for judging one pair by. They're
-// sized together with that pair, or they would soak up its bonus. This is none if the pair's size
-// can't be told from theirs.
-pub fn evened_out(theory: Theory, trials: [Trial], pair: Pair) -> List<Reading>? {
-  others = without_repeats(causes_in(theory).filter(cause => cause is :factor(_)), trials)
-  causes = others + [Cause.pair(pair)]
+// The named helpers, harmers and shelf. Each that the earlier ones can imitate is left out, so that
+// their sizes take in its effect.
+pub fn causes_to_subtract(theory: Theory, trials: [Trial]) -> List<Cause> {
+  var kept = List<Cause>()
+  for cause in causes_in(theory) {
+    if cause is :factor(_) and size_of(cause, kept, trials) is not none { kept.push(cause) }
+  }
+
+  kept
+}
+
+// A pair is masked if it has a size by itself, but that can't be told from the named causes' sizes.
+// One that shares no tank, or every tank, has no size for them to mask.
+pub fn is_masked(pair: Pair, named: [Cause], trials: [Trial]) -> Bool {
+  not named.is_empty()
+    and size_of(:pair(pair), named, trials) is none
+    and size_of(:pair(pair), [], trials) is not none
+}
+
+// The colors less the effects of `causes_to_subtract`, for judging a pair that they don't mask.
+// They're sized together with that pair, or they would soak up its bonus.
+pub fn evened_out(pair: Pair, named: [Cause], trials: [Trial]) -> List<Reading> {
+  causes = named + [Cause.pair(pair)]
   var readings = evidence.colors(trials)
-  for cause in others {
-    size = try size_of(cause, causes, trials)
+  for cause in named {
+    size = size_of(cause, causes, trials) else panic("only a masked pair takes a cause's size away")
     for at, acts in pattern(cause, trials) { readings[at].value -= size * acts }
   }
 
   readings
-}
-
-// Leaves out each cause that the earlier ones can imitate, so that their sizes take in its effect.
-fn without_repeats(causes: [Cause], trials: [Trial]) -> List<Cause> {
-  var kept = List<Cause>()
-  for cause in causes {
-    if size_of(cause, kept, trials) is not none { kept.push(cause) }
-  }
-
-  kept
 }

@@ -2,7 +2,6 @@
 import widgets/tabs
 import ../rules/evidence { colors }
 import ../rules/fit { fit }
-import ../rules/theory { Theory }
 import ../screens
 import ../session
 import ./logbook { DownloadButton, Logbook }
@@ -68,7 +67,7 @@ view Sections() {
         :singles => <Strips readings={@readings} axis={@axis}/>
         :pairs => <Teamwork
           trials={session.trials}
-          subtracted={if @shows_leftovers { session.theory } else { Theory {} }}
+          subtracted={if @shows_leftovers { some(session.theory) } else { none }}
         />
         :logbook => <Logbook leftovers={@fitted.leftovers} shows_leftovers={@shows_leftovers}/>
       }

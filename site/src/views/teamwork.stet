@@ -1,9 +1,8 @@
 // Looks for the two treatments that only work together.
 import ../art/coral { Coral }
 import ../rules/equipment { Pair, Treatment, pairs }
-import ../rules/evidence { Reading, Square, colors, mean, square }
-import ../rules/fit { evened_out }
 import ../rules/game { Trial }
+import ../rules/pair_findings { Bonus, Kind, PairFinding, leading_pair, pair_findings }
 import ../rules/theory { Theory }
 import ../session
 import ./marks { Mark }
@@ -12,29 +11,11 @@ import ./wording { signed, whole }
 // A bonus of this size gets the brightest tile.
 const full_bonus = 26.0
 
-// A pair is tangled if its size can't be told from the effects that are to be subtracted. Its
-// square then says only how many tanks there are of each kind.
-data Finding { key pair: Pair, square: Square, is_tangled: Bool }
-
-fn finding_for(pair: Pair, trials: [Trial], subtracted: Theory) -> Finding {
-  match evened_out(subtracted, trials, pair) {
-    some(readings) => Finding { pair, square: square(readings, pair), is_tangled: false }
-    none => Finding { pair, square: square(colors(trials), pair), is_tangled: true }
-  }
-}
-
-fn Finding.bonus(self) -> F64? {
-  if @is_tangled { none } else { @square.bonus() }
-}
-
-fn Finding.is_tested(self) -> Bool { @square.bonus() is not none }
-
-pub view Teamwork(trials: List<Trial>, subtracted: Theory) {
+pub view Teamwork(trials: List<Trial>, subtracted: Theory?) {
   var picked: Pair? = none
 
-  live findings = pairs.map(pair => finding_for(pair, trials, subtracted))
-  live leader = @findings.max_by(finding => rank(finding))?.pair else pairs[0]
-  live shown = @picked else session.theory.pair() else @leader
+  live findings = pair_findings(trials, subtracted)
+  live shown = @picked else session.theory.pair() else leading_pair(@findings) else pairs[0]
 
   <div class="teamwork">
     <div class="tiles">
@@ -51,15 +32,15 @@ pub view Teamwork(trials: List<Trial>, subtracted: Theory) {
         />
       }
     </div>
-    <Closeup finding={finding_for(@shown, trials, subtracted)}/>
+    if @findings.first_where(each => each.pair == @shown) is some(finding) {
+      <Closeup finding={finding}/>
+    }
   </div>
 }
 
-fn rank(finding: Finding) -> u64 { finding.bonus()?.ordered_bits() else 0 }
-
-view Tile(finding: Finding, ...button) {
-  (pair, bonus) = (finding.pair, finding.bonus())
-  why_none = if finding.is_tested() { "can't tell" } else { "untested" }
+view Tile(finding: PairFinding, ...button) {
+  (pair, bonus) = (finding.pair, finding.size())
+  why_none = if finding.bonus is :masked { "can't tell" } else { "untested" }
 
   <button
     class="plain tile"
@@ -74,18 +55,18 @@ view Tile(finding: Finding, ...button) {
   </button>
 }
 
-view Closeup(finding: Finding) {
-  (pair, square, is_tangled) = (finding.pair, finding.square, finding.is_tangled)
+view Closeup(finding: PairFinding) {
+  pair = finding.pair
 
   <div class="closeup">
     <h3>{pair.label()}</h3>
     <div class="corners">
-      <Corner label="Neither" readings={square.neither} is_tangled={is_tangled}/>
-      <Corner label="{pair.first.label} only" readings={square.first} is_tangled={is_tangled}/>
-      <Corner label="{pair.second.label} only" readings={square.second} is_tangled={is_tangled}/>
-      <Corner label="Both" readings={square.both} is_tangled={is_tangled}/>
+      <Corner label="Neither" kind={finding.kinds[0]}/>
+      <Corner label="{pair.first.label} only" kind={finding.kinds[1]}/>
+      <Corner label="{pair.second.label} only" kind={finding.kinds[2]}/>
+      <Corner label="Both" kind={finding.kinds[3]}/>
     </div>
-    <p class="hint">{explain(finding)}</p>
+    <p class="hint">{explain(finding.bonus)}</p>
     <button
       disabled={session.is_over or session.theory.pair() == pair}
       on.click={session.name_pair(pair)}
@@ -95,29 +76,26 @@ view Closeup(finding: Finding) {
   </div>
 }
 
-view Corner(label: Str, readings: List<Reading>, is_tangled: Bool) {
-  live average = if is_tangled { none } else { mean(readings) }
-
-  <div class="corner" class.untested={@average is none}>
+view Corner(label: Str, kind: Kind) {
+  <div class="corner" class.untested={kind.average is none}>
     <small>{label}</small>
-    if @average is not none {
-      <svg viewBox="-60 -88 120 94" aria-hidden="true"><Coral seed={2} color={@average}/></svg>
+    if kind.average is not none {
+      <svg viewBox="-60 -88 120 94" aria-hidden="true"><Coral seed={2} color={kind.average}/></svg>
     }
-    <b>{@average.map(whole) else "?"}</b>
-    <small>{readings.size.with_noun("tank", "tanks")}</small>
+    <b>{kind.average.map(whole) else "?"}</b>
+    <small>{kind.tanks.with_noun("tank", "tanks")}</small>
   </div>
 }
 
-fn explain(finding: Finding) -> Text {
-  tangled = "So far, this pair's bonus can't be told apart from the effects that you've named. Those could explain the same tanks."
+fn explain(bonus: Bonus) -> Text {
+  masked = "So far, this pair's bonus can't be told apart from the effects that you've named. Those could explain the same tanks."
   untested = "To test a pair, you need at least one tank of each of these four kinds."
-  if finding.is_tangled {
-    return if finding.is_tested() { tangled } else { "{tangled} {untested}" }
-  }
-
-  if finding.square.expected() is some(expected) and finding.bonus() is some(bonus) {
-    "If their effects just added up, both would give about {whole(expected)}. That makes their bonus {signed(bonus)}."
-  } else {
-    untested
+  match bonus {
+    :known(size, expected) => {
+      "If their effects just added up, both would give about {whole(expected)}. That makes their bonus {signed(size)}."
+    }
+    :untested => untested
+    :masked => masked
+    :masked_and_untested => "{masked} {untested}"
   }
 }

@@ -62,7 +62,7 @@ test "subtracting the theory evens out Current, and leaves the named pair's bonu
   )
 }
 
-const tangled_words = "So far, this pair's bonus can't be told apart from the effects that you've named. Those could explain the same tanks."
+const masked_words = "So far, this pair's bonus can't be told apart from the effects that you've named. Those could explain the same tanks."
 
 test "a pair that a named effect could stand in for has no figures, and the close-up says why" {
   // Current is in just the tanks that have both of the pair.
@@ -78,11 +78,11 @@ test "a pair that a named effect could stand in for has no figures, and the clos
   expect tab.texts("Shade + Snails: can't tell") == ["?"]
   expect tab.texts(css(".corner b")) == ["?", "?", "?", "?"]
   expect tab.texts(css(".corner small:last-child")) == List.filled(4, "3 tanks")
-  expect tab.texts(css(".closeup .hint")) == [tangled_words]
+  expect tab.texts(css(".closeup .hint")) == [masked_words]
 
   // Current was never without Shade, and Plankton is in no tank.
   tab.click("Shade + Current: untested")
-  expect tab.has_text(css(".closeup .hint"), "{tangled_words} To test a pair, you need")
+  expect tab.has_text(css(".closeup .hint"), "{masked_words} To test a pair, you need")
   tab.click("Shade + Plankton: untested")
   expect tab.texts(css(".closeup .hint"))
     == ["To test a pair, you need at least one tank of each of these four kinds."]
