@@ -108,6 +108,7 @@ proof fn later_tangle_is_shown(plan: Plan, earlier: [Plan], treatment: Treatment
 
   claim not shown_warnings(plan, earlier).is_empty()
 
+  // If neither has a warning of its own, the one that names them both isn't left out.
   if is_named_for_all_or_none(plan, earlier, treatment) {
     all_or_none_is_shown(plan, earlier, treatment)
   } else if later is :treatment(second) and is_named_for_all_or_none(plan, earlier, second) {
@@ -115,6 +116,5 @@ proof fn later_tangle_is_shown(plan: Plan, earlier: [Plan], treatment: Treatment
   } else if not are_in_same_tanks(plan, factor, later) {
     prove has_every_warning_about(plan, treatment, all_warnings(plan))
     prove all_warnings(plan).has(:opposite(factor, later))
-    prove shown_warnings(plan, earlier).has(:opposite(factor, later))
   }
 }

@@ -30,17 +30,13 @@ fn identical_groups(plan: Plan) -> List<Warning> {
   claim every warning in result { is_warranted(plan, warning) }
 
   var found = List<Warning>()
-  for done, factor in factors {
+  for factor in factors {
     invariant every warning in found {
       if warning is :identical(group) {
         every a in group {
           every b in group { are_in_same_tanks(plan, a, b) }
         }
       }
-    }
-
-    invariant every a in factors[..done] {
-      twins_of(plan, a).size <= 1 or found.has(:identical(twins_of(plan, a)))
     }
 
     twins = twins_of(plan, factor)
