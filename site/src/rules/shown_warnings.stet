@@ -33,7 +33,7 @@ pub proof fn untried_is_warned_of(plan: Plan, earlier: [Plan], treatment: Treatm
 }
 
 // Nor while no season, counting this one, separates a treatment from another, or from a shelf.
-pub proof fn tangled_is_warned_of(
+pub proof fn unseparated_is_warned_of(
   plan: Plan,
   earlier: [Plan],
   treatment: Treatment,
@@ -49,9 +49,9 @@ pub proof fn tangled_is_warned_of(
 
   // Opposites are named once, in the order of the list of factors.
   if other is :treatment(first) and Int(first) < Int(treatment) {
-    later_tangle_is_shown(plan, earlier, first, factor)
+    unseparated_in_order_is_shown(plan, earlier, first, factor)
   } else {
-    later_tangle_is_shown(plan, earlier, treatment, other)
+    unseparated_in_order_is_shown(plan, earlier, treatment, other)
   }
 }
 
@@ -99,7 +99,12 @@ proof fn all_or_none_is_shown(plan: Plan, earlier: [Plan], treatment: Treatment)
   prove has_every_warning_about(plan, treatment, all_warnings(plan))
 }
 
-proof fn later_tangle_is_shown(plan: Plan, earlier: [Plan], treatment: Treatment, later: Factor) {
+proof fn unseparated_in_order_is_shown(
+  plan: Plan,
+  earlier: [Plan],
+  treatment: Treatment,
+  later: Factor,
+) {
   spec factor = Factor.treatment(treatment)
 
   require factors[Int(treatment) + 1..].has(later) and later != factor

@@ -78,7 +78,7 @@ test "the planner's list is just what a plain model says" (
   }
 }
 
-// Plans that are drawn afresh seldom have two such treatments that are still tangled.
+// Plans that are drawn afresh seldom have two such treatments that were never separated.
 test "the list is what the model says when one treatment is in no tank and another in all" (
   patterns: [Pattern; 7],
   first: [Pattern; 7],
